@@ -1,0 +1,85 @@
+// Chooses where to switch and shift among the sets, so that a text takes the fewest symbols.
+
+import ./sets { CodeSet, Symbol, spells }
+
+// A number of symbols for each set that a reader could be in.
+data Costs { a: Int, b: Int, c: Int }
+
+table Costs.of(self, set: CodeSet) -> Int {
+  _ | :a => @a
+  _ | :b => @b
+  _ | :c => @c
+}
+
+// Returns a start symbol and the data symbols for a text.
+pub fn plan(text: [u8]) -> List<Symbol> {
+  require text.all(byte => byte < 128)
+
+  costs = costs_without_switching(text)
+  var set = costs[0].cheapest()
+  var symbols: List<Symbol> = [set.start]
+  var at = 0
+  while at < text.size {
+    best = costs[at].cheapest()
+    if costs[at].of(best) + 1 < costs[at].of(set) {
+      symbols.push(best.switch)
+      set = best
+    }
+
+    if set == :c {
+      symbols.push(Int(text[at] - '0') * 10 + Int(text[at + 1] - '0'))
+      at += 2
+    } else {
+      if not has_character(set, text[at]) { symbols.push(sets.shift) }
+      symbols.push(symbol_for(text[at]))
+      at += 1
+    }
+  }
+
+  symbols
+}
+
+// For each position, and for the end, returns the fewest symbols that spell the rest of the text
+// from each set, if the first of them isn't a switch.
+fn costs_without_switching(text: [u8]) -> List<Costs> {
+  var costs = List.filled(text.size + 1, Costs { a: 0, b: 0, c: 0 })
+  for at in reverse 0..text.size { costs[at] = costs_at(text, at, costs) }
+  costs
+}
+
+// Works out one position's costs from those of the two after it.
+fn costs_at(text: [u8], at: Size, costs: [Costs]) -> Costs {
+  a = character_cost(:a, text[at]) + costs[at + 1].with_switching(:a)
+  b = character_cost(:b, text[at]) + costs[at + 1].with_switching(:b)
+
+  // Set C can only go on with two digits. Otherwise it's priced so that a switch always beats it.
+  c = if has_pair_at(text, at) { 1 + costs[at + 2].with_switching(:c) } else { min(a, b) + 2 }
+  Costs { a, b, c }
+}
+
+// A tie goes to B and then to C, so that ordinary text is in the set that most writers use for it.
+fn Costs.cheapest(self) -> CodeSet {
+  if @b <= @a and @b <= @c { :b } else if @c <= @a { :c } else { :a }
+}
+
+fn Costs.with_switching(self, set: CodeSet) -> Int { min(@of(set), @of(@cheapest()) + 1) }
+
+// A character that's missing from A is in B, and the reverse, so it costs a shift as well.
+fn character_cost(set: CodeSet, character: u8) -> Int {
+  if has_character(set, character) { 1 } else { 2 }
+}
+
+table has_character(set: CodeSet, character: u8) -> Bool {
+  :a | 0..=95   => true
+  :b | 32..=127 => true
+  _  | _        => false
+}
+
+fn has_pair_at(text: [u8], at: Size) -> Bool {
+  at + 1 < text.size and text[at].is_digit() and text[at + 1].is_digit()
+}
+
+// A character that's in both A and B has the same symbol in each.
+fn symbol_for(character: u8) -> Symbol {
+  if character < 32 { Int(character) + 64 } else { Int(character) - 32 }
+}
