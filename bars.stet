@@ -23,9 +23,9 @@ const pattern_digits: [Int; 106] = [
   114131, 311141, 411131, 211412, 211214, 211232,
 ]
 
-const stop_pattern: [Int; 7] = [2, 3, 3, 1, 1, 1, 2]
+pub const stop_pattern: [Int; 7] = [2, 3, 3, 1, 1, 1, 2]
 
-fn pattern(symbol: Symbol) -> [Int; 6] {
+pub fn pattern(symbol: Symbol) -> [Int; 6] {
   digits = pattern_digits[symbol]
   [
     digits / 100_000,
