@@ -1,6 +1,7 @@
 // Writes job codes as Code 128 barcodes for a label printer, and reads scans of them back.
 
 import ./bars
+import ./measure
 import ./planner
 import ./sets { Symbol }
 
@@ -55,6 +56,59 @@ fn fit(symbols: [Symbol], label_dots: Int) -> Barcode fails EncodeError {
     right_margin: blank_dots - blank_dots / 2,
     module_dots,
   }
+}
+
+pub type ScanError =
+  // A width is zero or negative.
+  | bad_width
+  // The widths aren't whole symbols between a start and a stop, in either direction.
+  | no_code
+  // The position of the first symbol that wasn't recognized. The start symbol's is 0.
+  | unreadable_symbol(Int)
+  | wrong_check_symbol
+  // The code was read, but it's empty, or has a function symbol (as GS1 labels do) or a symbol
+  // that's out of place.
+  | not_a_job
+
+// Returns the job code in a scan, which may have been made in either direction. The widths are
+// those of each bar and space, from the first bar to the last, in any one unit.
+export fn decode(widths: [Int]) -> List<u8> fails ScanError {
+  if widths.any(width => width <= 0) { fail :bad_width }
+
+  // Neither direction is preferred, so a scan that looks right from both ends is refused.
+  backward = widths.reversed()
+  is_forward = is_framed(widths)
+  if is_forward == is_framed(backward) { fail :no_code }
+  job_of(symbols_of(if is_forward { widths } else { backward[..] }))
+}
+
+// Returns whether the widths are a start, at least a check symbol, and a stop.
+fn is_framed(widths: [Int]) -> Bool {
+  widths.size >= 2 * 6 + 7
+    and widths.size % 6 == 1
+    and measure.symbol_of(widths[..6]) is some(first)
+    and sets.set_started_by(first) is not none
+    and measure.is_stop(widths[widths.size - 7..])
+}
+
+// Returns the symbols that come before the stop.
+fn symbols_of(widths: [Int]) -> List<Symbol> fails ScanError {
+  var symbols = List<Symbol>()
+  for at in 0..(widths.size - 7) / 6 {
+    symbol = measure.symbol_of(widths[6 * at..6 * at + 6]) else fail :unreadable_symbol(at)
+    symbols.push(symbol)
+  }
+
+  symbols
+}
+
+fn job_of(symbols: [Symbol]) -> List<u8> fails ScanError {
+  checked = symbols[..symbols.size - 1]
+  if symbols[checked.size] != check_symbol(checked) { fail :wrong_check_symbol }
+
+  job = sets.text_of(checked) else fail :not_a_job
+  if job.is_empty() { fail :not_a_job }
+  job
 }
 
 // Each symbol is weighted by its position, except that the start counts once.

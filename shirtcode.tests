@@ -50,3 +50,82 @@ test "a bad label or job is refused" {
   expect encode("café", dots(900)) fails :not_ascii(3)
   expect encode([127, 128, 255], dots(900)) fails :not_ascii(1)
 }
+
+// Returns the job code, or else the failure, so that two scans can be compared.
+fn outcome(widths: [Int]) -> (List<u8>, ScanError?) {
+  job = decode(widths) catch e { return ([], e) }
+  (job, none)
+}
+
+fn is_refused_both_ways(widths: [Int], error: ScanError) -> Bool {
+  outcome(widths).1 == error and outcome(widths.reversed()).1 == error
+}
+
+fn drawn_with_check(symbols: [Symbol]) -> List<Int> {
+  bars.draw(copy symbols + [check_symbol(symbols)], 1)
+}
+
+test "any job scans back, in either direction" (first: Ascii, rest: List<Ascii>, spare: u16) {
+  job = concat([[u8(first)], rest.map(character => u8(character))])
+  code = encode(job, dots(22 * job.size + 55 + Int(spare)))
+  expect decode(code.widths) == job
+  expect decode(code.widths.reversed()) == job
+}
+
+test "a code that another writer planned differently is read" {
+  widths = widths_of("211412 313121 112133 112133 123221 223211 221132 131321 311123 2331112")
+  expect decode(widths) == "PJJ123C".bytes
+}
+
+test "a smudged label is read by a wand that speeds up" {
+  job = "TEE-20270106-xl\t0042"
+  exact = encode(job, dots(400)).widths
+  var scan = List<Int>(), ticks_per_module = 3000
+  for at, width in exact {
+    spread = if at % 2 == 0 { 3 } else { -3 }  // In tenths of a module.
+    scan.push((10 * width + spread) * ticks_per_module / 10)
+    ticks_per_module -= ticks_per_module / 100
+  }
+
+  expect ticks_per_module < 1000
+  expect decode(scan) == job.bytes and decode(scan.reversed()) == job.bytes
+}
+
+test "a damaged scan has the same outcome in either direction" (damage: List<(u8, u8)>) {
+  var scan = encode("Ab\t123456", dots(4000)).widths
+  for (at, width) in damage.first_items(3) { scan[Int(at) % scan.size] = width }
+  expect outcome(scan) == outcome(scan.reversed())
+}
+
+test "any widths have the same outcome in either direction" (widths: List<Int>) {
+  expect outcome(widths) == outcome(widths.reversed())
+}
+
+test "a symbol that's misread as any other is caught" {
+  var symbols = planner.plan("Ab\t123456")
+  symbols.push(check_symbol(symbols))
+  at = each(0..symbols.size)
+  for wrong in 0..=105 {
+    var misread = copy symbols
+    misread[at] = wrong
+    expect (outcome(bars.draw(misread, 1)).1 is none) == (wrong == symbols[at])
+  }
+}
+
+test "a scan that's cut short is refused" {
+  widths = encode("TEE-1234", dots(400)).widths
+  for size in 0..widths.size {
+    expect is_refused_both_ways(widths[..size], :no_code)
+    expect is_refused_both_ways(widths[widths.size - size..], :no_code)
+  }
+}
+
+test "a refused scan says what was wrong" {
+  expect is_refused_both_ways(widths_of("211232 112133 112233 2330112"), :bad_width)
+  expect is_refused_both_ways([-1], :bad_width)
+  expect is_refused_both_ways(bars.draw([104], 1), :no_code)
+  expect is_refused_both_ways(widths_of("211232 112133 111119 2331112"), :unreadable_symbol(2))
+  expect is_refused_both_ways(bars.draw([105, 42, 43], 1), :wrong_check_symbol)
+  expect is_refused_both_ways(drawn_with_check([104]), :not_a_job)
+  expect is_refused_both_ways(drawn_with_check([105, 102, 1, 23]), :not_a_job)
+}
