@@ -1,0 +1,41 @@
+#!/bin/sh
+# Builds the library for C, and runs the C tests and the small caller. It runs in the package's folder.
+set -eu
+
+stet build --lib c shirtcode.stet -o dist/c
+for program in label library_test; do
+  cc -O2 -Wall -Wextra -Werror -iquote dist/c "hosts/c/$program.c" dist/c/libshirtcode.a -pthread -o "dist/$program"
+done
+
+dist/library_test
+
+# expect STATUS OUTPUT COMMAND...
+expect() {
+  wanted="$1 $2"
+  shift 2
+  status=0
+  output=$("$@" 2>&1) || status=$?
+  [ "$status $output" = "$wanted" ] && return
+  printf '%s\n  gave: %s\n  wanted: %s\n' "$*" "$status $output" "$wanted"
+  exit 1
+}
+
+scan() { echo "$1" | dist/label scan; }
+
+expect 0 "margins 34 and 34 dots, module 2
+4 2 2 4 6 4 2 2 4 2 6 6 2 6 4 2 6 2 4 6 6 2 2 2 4" dist/label print 42 20000 125
+expect 1 "the code needs a label 66 dots wide" dist/label print 42 8000 125
+expect 1 "the job code is empty" dist/label print "" 20000 125
+expect 1 "byte 4 of the job code isn't ASCII" dist/label print café 20000 125
+expect 1 "the label's width and dot size have to be positive" dist/label print 42 20000 0
+expect 2 "'2cm' isn't a whole number that fits in 64 bits" dist/label print 42 2cm 125
+
+widths=$(dist/label print TEE-20270106-xl 50000 125 | tail -n 1)
+expect 0 TEE-20270106-xl scan "$widths"
+expect 0 TEE-20270106-xl scan "$(printf '%s\n' $widths | tac)"
+expect 0 42 scan "22 8 12 18 33 17 12 8 21 9 32 28 11 29 22 9 31 8 22 28 31 9 12 8 22"
+expect 1 "the check symbol is wrong" scan "2 1 1 2 3 2 1 1 2 1 3 3 1 1 2 1 3 3 2 3 3 1 1 1 2"
+expect 1 "symbol 2 is unreadable" scan "2 1 1 2 3 2 1 1 1 1 1 9 1 1 2 1 3 3 2 3 3 1 1 1 2"
+expect 1 "the scan isn't of a whole code" scan ""
+expect 1 "every width has to be positive" scan "2 0 1"
+expect 2 "'x' isn't a whole number that fits in 64 bits" scan "2 x 1"
