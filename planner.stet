@@ -1,5 +1,7 @@
 // Chooses where to switch and shift among the sets, so that a text takes the fewest symbols.
 
+part proofs/planner
+
 import ./sets { CodeSet, Symbol, spells }
 
 // A number of symbols for each set that a reader could be in.
@@ -11,19 +13,39 @@ table Costs.of(self, set: CodeSet) -> Int {
   _ | :c => @c
 }
 
+// Whether no run of symbols that spells the text is shorter than this one.
+pub spec fn is_shortest(symbols: [Symbol], text: [u8]) -> Bool {
+  every other: List<Symbol> {
+    if spells(other, text) { symbols.size <= other.size }
+  }
+}
+
 // Returns a start symbol and the data symbols for a text.
 pub fn plan(text: [u8]) -> List<Symbol> {
-  require text.all(byte => byte < 128)
+  proved require text.all(byte => byte < 128)
+
+  claim spells(result, text)
+  claim is_shortest(result, text)
 
   costs = costs_without_switching(text)
+  spec fewest = 1 + costs[0].least()
+  prove every other: List<Symbol> {
+    if spells(other, text) { fewest <= other.size }
+  } by {
+    nothing_is_shorter(text, costs, other)
+  }
+
   var set = costs[0].cheapest()
   var symbols: List<Symbol> = [set.start]
   var at = 0
   while at < text.size {
-    best = costs[at].cheapest()
-    if costs[at].of(best) + 1 < costs[at].of(set) {
-      symbols.push(best.switch)
-      set = best
+    invariant 0 <= at <= text.size
+    invariant sets.reading(symbols) == sets.Reading { set, is_shifted: false, text: text[..at] }
+    invariant symbols.size + costs[at].with_switching(set) == fewest
+
+    if costs[at].least() + 1 < costs[at].of(set) {
+      set = costs[at].cheapest()
+      symbols.push(set.switch)
     }
 
     if set == :c {
@@ -42,8 +64,17 @@ pub fn plan(text: [u8]) -> List<Symbol> {
 // For each position, and for the end, returns the fewest symbols that spell the rest of the text
 // from each set, if the first of them isn't a switch.
 fn costs_without_switching(text: [u8]) -> List<Costs> {
+  proved require text.all(byte => byte < 128)
+
+  claim are_costs_from(text, result, 0)
+
   var costs = List.filled(text.size + 1, Costs { a: 0, b: 0, c: 0 })
-  for at in reverse 0..text.size { costs[at] = costs_at(text, at, costs) }
+  for at in reverse 0..text.size {
+    invariant are_costs_from(text, costs, at)
+
+    costs[at] = costs_at(text, at, costs)
+  }
+
   costs
 }
 
@@ -62,7 +93,9 @@ fn Costs.cheapest(self) -> CodeSet {
   if @b <= @a and @b <= @c { :b } else if @c <= @a { :c } else { :a }
 }
 
-fn Costs.with_switching(self, set: CodeSet) -> Int { min(@of(set), @of(@cheapest()) + 1) }
+fn Costs.least(self) -> Int { @of(@cheapest()) }
+
+fn Costs.with_switching(self, set: CodeSet) -> Int { min(@of(set), @least() + 1) }
 
 // A character that's missing from A is in B, and the reverse, so it costs a shift as well.
 fn character_cost(set: CodeSet, character: u8) -> Int {
