@@ -25,8 +25,19 @@ const pattern_digits: [Int; 106] = [
 
 pub const stop_pattern: [Int; 7] = [2, 3, 3, 1, 1, 1, 2]
 
+const patterns: List<[Int; 6]> = pattern_digits.map(digits => widths_in(digits))
+
 pub fn pattern(symbol: Symbol) -> [Int; 6] {
-  digits = pattern_digits[symbol]
+  claim is_pattern(result)
+
+  patterns[symbol]
+}
+
+pub spec fn is_pattern(widths: [Int]) -> Bool {
+  widths.size == 6 and widths.sum() == 11 and every width in widths { 1 <= width <= 4 }
+}
+
+fn widths_in(digits: Int) -> [Int; 6] {
   [
     digits / 100_000,
     digits / 10_000 % 10,
@@ -37,10 +48,39 @@ pub fn pattern(symbol: Symbol) -> [Int; 6] {
   ]
 }
 
+// Whether the widths are exactly those of some symbols and a stop, at one size of module.
+pub spec fn is_drawing(widths: [Int], symbols: [Symbol], module_dots: Int) -> Bool {
+  widths.size == 6 * symbols.size + 7
+    and begins_with_symbols(widths, symbols, module_dots)
+    and is_scaled(widths[6 * symbols.size..], stop_pattern, module_dots)
+}
+
+pub spec fn begins_with_symbols(widths: [Int], symbols: [Symbol], module_dots: Int) -> Bool {
+  widths.size >= 6 * symbols.size and every at, symbol in symbols {
+    is_scaled(widths[6 * at..6 * at + 6], pattern(symbol), module_dots)
+  }
+}
+
+pub spec fn is_scaled(widths: [Int], modules: [Int], module_dots: Int) -> Bool {
+  widths.size == modules.size and every at, width in widths { width == modules[at] * module_dots }
+}
+
 // Returns the widths of the bars and spaces for some symbols and a stop, beginning with a bar.
 pub fn draw(symbols: [Symbol], module_dots: Int) -> List<Int> {
+  claim is_drawing(result, symbols, module_dots)
+  claim result.sum() == (11 * symbols.size + 13) * module_dots
+  claim if module_dots > 0 {
+    every width in result { width > 0 }
+  }
+
   var widths = List<Int>()
-  for symbol in symbols {
+  for at, symbol in symbols {
+    invariant widths.size == 6 * at and begins_with_symbols(widths, symbols[..at], module_dots)
+    invariant widths.sum() == 11 * at * module_dots
+    invariant if module_dots > 0 {
+      every width in widths { width > 0 }
+    }
+
     widths.extend(arrays.map(pattern(symbol), n => n * module_dots))
   }
 

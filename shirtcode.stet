@@ -34,6 +34,17 @@ pub type EncodeError =
 // Makes the barcode for a job code, with the fewest symbols and then the widest bars that fit, in
 // the middle of the label.
 export fn encode(job: [u8], label: Label) -> Barcode fails EncodeError {
+  // The bars are a shortest spelling of the job, then its check symbol and a stop.
+  claim if succeeds { is_code_for(job, planner.plan(job), result) }
+  claim if succeeds { fills(result, label.width / label.dot_size) }
+
+  // An ASCII job is refused only if it's empty, or wouldn't fit even with modules of one dot.
+  claim if label.width > 0 and label.dot_size > 0 and job.size > 0 and job.all(byte => byte < 128) {
+    succeeds == (dots_needed(planner.plan(job).size + 1) * label.dot_size <= label.width)
+  } else {
+    fails
+  }
+
   if label.width <= 0 or label.dot_size <= 0 { fail :bad_label }
   if job.is_empty() { fail :empty_job }
   if job.find_where(byte => byte >= 128) is some(at) { fail :not_ascii(at) }
@@ -43,7 +54,38 @@ export fn encode(job: [u8], label: Label) -> Barcode fails EncodeError {
   fit(symbols, label.width / label.dot_size)
 }
 
+spec fn is_code_for(job: [u8], symbols: [Symbol], code: Barcode) -> Bool {
+  sets.spells(symbols, job)
+    and planner.is_shortest(symbols, job)
+    and bars.is_drawing(code.widths, symbols + [checksum(symbols)], code.module_dots)
+}
+
+// Whether the row covers just the label's dots, with both margins, and is centered.
+spec fn fills(code: Barcode, label_dots: Int) -> Bool {
+  code.module_dots >= 1
+    and (every width in code.widths { width > 0 })
+    and code.left_margin >= 10 * code.module_dots
+    and code.left_margin <= code.right_margin <= code.left_margin + 1
+    and code.left_margin + code.widths.sum() + code.right_margin == label_dots
+}
+
+spec fn dots_needed(symbol_count: Int) -> Int { 10 + 11 * symbol_count + 13 + 10 }
+
+spec fn checksum(symbols: [Symbol]) -> Symbol { weighted_sum(symbols) % 103 }
+
+spec fn weighted_sum(symbols: [Symbol]) -> Int {
+  claim result >= 0
+
+  last = symbols.last() else return 0
+  position = symbols.size - 1
+  if position == 0 { last } else { weighted_sum(symbols[..position]) + position * last }
+}
+
 fn fit(symbols: [Symbol], label_dots: Int) -> Barcode fails EncodeError {
+  claim succeeds == (dots_needed(symbols.size) <= label_dots)
+  claim if succeeds { fills(result, label_dots) }
+  claim if succeeds { bars.is_drawing(result.widths, symbols, result.module_dots) }
+
   code_modules = symbols.size * bars.symbol_modules + bars.stop_modules
   needed_modules = code_modules + 2 * margin_modules
   if label_dots < needed_modules { fail :too_wide(needed_modules) }
@@ -113,7 +155,14 @@ fn job_of(symbols: [Symbol]) -> List<u8> fails ScanError {
 
 // Each symbol is weighted by its position, except that the start counts once.
 fn check_symbol(symbols: [Symbol]) -> Symbol {
+  claim result == checksum(symbols)
+
   var total = 0
-  for at, symbol in symbols { total = (total + max(at, 1) * symbol) % 103 }
+  for at, symbol in symbols {
+    invariant total == checksum(symbols[..at])
+
+    total = (total + max(at, 1) * symbol) % 103
+  }
+
   total
 }
