@@ -67,19 +67,17 @@ pub spec fn is_scaled(widths: [Int], modules: [Int], module_dots: Int) -> Bool {
 
 // Returns the widths of the bars and spaces for some symbols and a stop, beginning with a bar.
 pub fn draw(symbols: [Symbol], module_dots: Int) -> List<Int> {
+  proved require module_dots > 0, 4 * module_dots <= Int.max_value()
+
   claim is_drawing(result, symbols, module_dots)
   claim result.sum() == (11 * symbols.size + 13) * module_dots
-  claim if module_dots > 0 {
-    every width in result { width > 0 }
-  }
+  claim every width in result { width > 0 }
 
   var widths = List<Int>()
   for at, symbol in symbols {
     invariant widths.size == 6 * at and begins_with_symbols(widths, symbols[..at], module_dots)
     invariant widths.sum() == 11 * at * module_dots
-    invariant if module_dots > 0 {
-      every width in widths { width > 0 }
-    }
+    invariant every width in widths { width > 0 }
 
     widths.extend(arrays.map(pattern(symbol), n => n * module_dots))
   }

@@ -80,6 +80,8 @@ fn costs_without_switching(text: [u8]) -> List<Costs> {
 
 // Works out one position's costs from those of the two after it.
 fn costs_at(text: [u8], at: Size, costs: [Costs]) -> Costs {
+  proved require at < text.size, are_costs_from(text, costs, at + 1)
+
   a = character_cost(:a, text[at]) + costs[at + 1].with_switching(:a)
   b = character_cost(:b, text[at]) + costs[at + 1].with_switching(:b)
 
@@ -95,7 +97,9 @@ fn Costs.cheapest(self) -> CodeSet {
 
 fn Costs.least(self) -> Int { @of(@cheapest()) }
 
-fn Costs.with_switching(self, set: CodeSet) -> Int { min(@of(set), @least() + 1) }
+fn Costs.with_switching(self, set: CodeSet) -> Int {
+  if @of(set) > @least() { @least() + 1 } else { @of(set) }
+}
 
 // A character that's missing from A is in B, and the reverse, so it costs a shift as well.
 fn character_cost(set: CodeSet, character: u8) -> Int {
@@ -113,6 +117,6 @@ fn has_pair_at(text: [u8], at: Size) -> Bool {
 }
 
 // A character that's in both A and B has the same symbol in each.
-fn symbol_for(character: u8) -> Symbol {
+fn symbol_for(character: Ascii) -> Symbol {
   if character < 32 { Int(character) + 64 } else { Int(character) - 32 }
 }

@@ -1,5 +1,8 @@
 // Writes job codes as Code 128 barcodes for a label printer, and reads scans of them back.
 
+// A panic would end the shop's program.
+must not panic
+
 import ./bars
 import ./measure
 import ./planner
@@ -126,6 +129,8 @@ export fn decode(widths: [Int]) -> List<u8> fails ScanError {
 
 // Returns whether the widths are a start, at least a check symbol, and a stop.
 fn is_framed(widths: [Int]) -> Bool {
+  proved require every width in widths { width > 0 }
+
   widths.size >= 2 * 6 + 7
     and widths.size % 6 == 1
     and measure.symbol_of(widths[..6]) is some(first)
@@ -135,6 +140,8 @@ fn is_framed(widths: [Int]) -> Bool {
 
 // Returns the symbols that come before the stop.
 fn symbols_of(widths: [Int]) -> List<Symbol> fails ScanError {
+  proved require every width in widths { width > 0 }
+
   var symbols = List<Symbol>()
   for at in 0..(widths.size - 7) / 6 {
     symbol = measure.symbol_of(widths[6 * at..6 * at + 6]) else fail :unreadable_symbol(at)
@@ -145,6 +152,8 @@ fn symbols_of(widths: [Int]) -> List<Symbol> fails ScanError {
 }
 
 fn job_of(symbols: [Symbol]) -> List<u8> fails ScanError {
+  proved require symbols.size > 0
+
   checked = symbols[..symbols.size - 1]
   if symbols[checked.size] != check_symbol(checked) { fail :wrong_check_symbol }
 
