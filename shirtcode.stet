@@ -3,6 +3,8 @@
 // A panic would end the shop's program.
 must not panic
 
+part proofs/shirtcode
+
 import ./bars
 import ./measure
 import ./planner
@@ -118,6 +120,9 @@ pub type ScanError =
 // Returns the job code in a scan, which may have been made in either direction. The widths are
 // those of each bar and space, from the first bar to the last, in any one unit.
 export fn decode(widths: [Int]) -> List<u8> fails ScanError {
+  // A job comes only from symbols that spell it, and that end with the right check symbol.
+  claim if succeeds { shows(widths, result) or shows(widths.reversed(), result) }
+
   if widths.any(width => width <= 0) { fail :bad_width }
 
   // Neither direction is preferred, so a scan that looks right from both ends is refused.
@@ -125,6 +130,22 @@ export fn decode(widths: [Int]) -> List<u8> fails ScanError {
   is_forward = is_framed(widths)
   if is_forward == is_framed(backward) { fail :no_code }
   job_of(symbols_of(if is_forward { widths } else { backward[..] }))
+}
+
+spec fn shows(widths: [Int], job: [u8]) -> Bool {
+  any symbols: List<Symbol> { is_scan_of(widths, symbols) and carries(symbols, job) }
+}
+
+spec fn is_scan_of(widths: [Int], symbols: [Symbol]) -> Bool {
+  widths.size == 6 * symbols.size + 7
+    and (every width in widths { width > 0 })
+    and every at, symbol in symbols { measure.symbol_of(widths[6 * at..6 * at + 6]) == symbol }
+}
+
+spec fn carries(symbols: [Symbol], job: [u8]) -> Bool {
+  check = symbols.last() else return false
+  checked = symbols[..symbols.size - 1]
+  check == checksum(checked) and sets.spells(checked, job)
 }
 
 // Returns whether the widths are a start, at least a check symbol, and a stop.
@@ -140,10 +161,17 @@ fn is_framed(widths: [Int]) -> Bool {
 
 // Returns the symbols that come before the stop.
 fn symbols_of(widths: [Int]) -> List<Symbol> fails ScanError {
-  proved require every width in widths { width > 0 }
+  proved require widths.size >= 7, widths.size % 6 == 1, every width in widths { width > 0 }
+
+  claim if succeeds { is_scan_of(widths, result) }
+  claim if fails {
+    any at in 0..(widths.size - 7) / 6 { measure.symbol_of(widths[6 * at..6 * at + 6]) is none }
+  }
 
   var symbols = List<Symbol>()
   for at in 0..(widths.size - 7) / 6 {
+    invariant symbols.size == at and is_scan_of(widths[..6 * at + 7], symbols)
+
     symbol = measure.symbol_of(widths[6 * at..6 * at + 6]) else fail :unreadable_symbol(at)
     symbols.push(symbol)
   }
@@ -153,6 +181,8 @@ fn symbols_of(widths: [Int]) -> List<Symbol> fails ScanError {
 
 fn job_of(symbols: [Symbol]) -> List<u8> fails ScanError {
   proved require symbols.size > 0
+
+  claim if succeeds { carries(symbols, result) }
 
   checked = symbols[..symbols.size - 1]
   if symbols[checked.size] != check_symbol(checked) { fail :wrong_check_symbol }
