@@ -115,7 +115,7 @@ pub fn text_of(symbols: [Symbol]) -> List<u8>? {
   if shifted_to is none { text } else { none }
 }
 
-proof fn stays_unreadable(symbols: [Symbol], size: Int) {
+pub proof fn stays_unreadable(symbols: [Symbol], size: Int) {
   require 1 <= size <= symbols.size
   claim if reading(symbols[..size]) is none { reading(symbols) is none }
 }

@@ -9,3 +9,40 @@ pub proof fn direction_is_ignored(widths: [Int]) {
 
   prove widths.reversed().reversed() == widths
 }
+
+// The widths that encode returns decode to the same job, from either end.
+pub proof fn label_scans_back(job: [u8], label: Label) {
+  claim if encode(job, label) returns code {
+    decode(code.widths) == job and decode(code.widths.reversed()) == job
+  }
+
+  if encode(job, label) returns code {
+    plan = planner.plan(job)
+    drawing_scans_back(code.widths, plan, job, code.module_dots)
+    direction_is_ignored(code.widths)
+  }
+}
+
+proof fn drawing_scans_back(widths: [Int], plan: [Symbol], job: [u8], module_dots: Int) {
+  require job.size > 0, sets.spells(plan, job), module_dots > 0
+  require bars.is_drawing(widths, plan + [checksum(plan)], module_dots)
+  require every width in widths { width > 0 }
+
+  claim decode(widths) == job
+
+  symbols = plan + [checksum(plan)]
+  prove every at, symbol in symbols { measure.symbol_of(widths[6 * at..6 * at + 6]) == symbol } by {
+    measure.recognizes_symbol(widths[6 * at..6 * at + 6], symbol, module_dots)
+  }
+
+  sets.stays_unreadable(plan, 1)
+  stop = widths[widths.size - 7..]
+  measure.recognizes_stop(stop, module_dots)
+  prove measure.symbol_of(widths[..6]) == plan[0]
+  prove is_framed(widths)
+  prove widths.reversed()[..6] == stop.reversed()[..6]
+  prove not is_framed(widths.reversed())
+  prove symbols_of(widths) == symbols
+  prove symbols[..plan.size] == plan
+  prove job_of(symbols_of(widths)) == job
+}
