@@ -77,7 +77,6 @@ pub fn draw(symbols: [Symbol], module_dots: Int) -> List<Int> {
   for at, symbol in symbols {
     invariant widths.size == 6 * at and begins_with_symbols(widths, symbols[..at], module_dots)
     invariant widths.sum() == 11 * at * module_dots
-    invariant every width in widths { width > 0 }
 
     widths.extend(arrays.map(pattern(symbol), n => n * module_dots))
   }

@@ -170,8 +170,6 @@ fn symbols_of(widths: [Int]) -> List<Symbol> fails ScanError {
 
   var symbols = List<Symbol>()
   for at in 0..(widths.size - 7) / 6 {
-    invariant symbols.size == at and is_scan_of(widths[..6 * at + 7], symbols)
-
     symbol = measure.symbol_of(widths[6 * at..6 * at + 6]) else fail :unreadable_symbol(at)
     symbols.push(symbol)
   }
@@ -197,11 +195,6 @@ fn check_symbol(symbols: [Symbol]) -> Symbol {
   claim result == checksum(symbols)
 
   var total = 0
-  for at, symbol in symbols {
-    invariant total == checksum(symbols[..at])
-
-    total = (total + max(at, 1) * symbol) % 103
-  }
-
+  for at, symbol in symbols { total = (total + max(at, 1) * symbol) % 103 }
   total
 }

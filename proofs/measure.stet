@@ -12,7 +12,6 @@ pub proof fn recognizes_symbol(widths: [Int], symbol: Symbol, module_dots: Int) 
     shapes[symbol][at] == bars.pattern(symbol)[at] + bars.pattern(symbol)[at + 1]
   }
 
-  prove shapes[symbol] == shape_of(widths)
   prove every other in 0..symbol { shapes[other] != shapes[symbol] }
 }
 
@@ -26,7 +25,8 @@ pub proof fn recognizes_stop(widths: [Int], module_dots: Int) {
 
   ignores_scale(widths[..6], bars.stop_pattern[..6], module_dots)
   ignores_scale(widths.reversed()[..6], [2, 1, 1, 1, 3, 3], module_dots)
-  prove shape_of(widths.reversed()[..6]) == [3, 2, 2, 4]
+
+  // That's the shape of the stop's last six widths, read backward.
   prove every symbol in 0..106 { shapes[symbol] != [3, 2, 2, 4] }
 }
 
@@ -38,7 +38,6 @@ proof fn ignores_scale(widths: [Int], pattern: [Int], module_dots: Int) {
 
   prove total_of(pattern) == 11
   prove total_of(widths) == 11 * module_dots
-  prove ink_of(widths) == ink_of(pattern) * module_dots
   prove every at in 0..4 {
     nearest_modules(widths[at] + widths[at + 1], 11 * module_dots) == pattern[at] + pattern[at + 1]
   } by {

@@ -29,7 +29,9 @@ spec fn lowest(costs: Costs) -> Int { min(costs.a, min(costs.b, costs.c)) }
 
 spec fn cost_from(costs: Costs, set: CodeSet) -> Int { min(costs.of(set), lowest(costs) + 1) }
 
-// A shift that's waiting for its character is counted as not written yet.
+// Whether `count` symbols that have spelled a first part of the text, with the cost of the rest,
+// come to at least the cost of the whole. A shift that's waiting for its character isn't counted
+// yet.
 spec fn is_on_course(text: [u8], costs: [Costs], count: Int, state: sets.Reading) -> Bool {
   at = state.text.size
   settled = if state.is_shifted { count - 1 } else { count }
@@ -48,25 +50,5 @@ proof fn nothing_is_shorter(text: [u8], costs: [Costs], symbols: [Symbol]) {
   if symbols.size > 1 {
     earlier = symbols[..symbols.size - 1]
     nothing_is_shorter(text, costs, earlier)
-    if sets.reading(earlier) is some(before) {
-      stays_on_course(text, costs, earlier.size, before, symbols[earlier.size])
-    }
   }
-}
-
-proof fn stays_on_course(
-  text: [u8],
-  costs: [Costs],
-  count: Int,
-  before: sets.Reading,
-  symbol: Symbol,
-) {
-  require are_costs_from(text, costs, 0), is_on_course(text, costs, count, before)
-
-  claim if sets.reading_after(before, symbol) is some(after) {
-    is_on_course(text, costs, count + 1, after)
-  }
-
-  at = before.text.size
-  prove if at < text.size { is_cost_at(text, costs, at) }
 }

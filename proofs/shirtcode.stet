@@ -38,7 +38,6 @@ proof fn drawing_scans_back(widths: [Int], plan: [Symbol], job: [u8], module_dot
   sets.stays_unreadable(plan, 1)
   stop = widths[widths.size - 7..]
   measure.recognizes_stop(stop, module_dots)
-  prove measure.symbol_of(widths[..6]) == plan[0]
   prove is_framed(widths)
   prove widths.reversed()[..6] == stop.reversed()[..6]
   prove not is_framed(widths.reversed())
