@@ -1,7 +1,6 @@
 // The bars and spaces that stand for each symbol. Their unit is the module, which is the width of
 // the narrowest bar.
 
-import arrays
 import ./sets { Symbol }
 
 pub const symbol_modules = 11
@@ -78,9 +77,9 @@ pub fn draw(symbols: [Symbol], module_dots: Int) -> List<Int> {
     invariant widths.size == 6 * at and begins_with_symbols(widths, symbols[..at], module_dots)
     invariant widths.sum() == 11 * at * module_dots
 
-    widths.extend(arrays.map(pattern(symbol), n => n * module_dots))
+    widths.append(pattern(symbol).map(modules => modules * module_dots))
   }
 
-  widths.extend(arrays.map(stop_pattern, n => n * module_dots))
+  widths.append(stop_pattern.map(modules => modules * module_dots))
   widths
 }
