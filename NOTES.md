@@ -13,3 +13,12 @@
 5. A scan gives the same answer in either direction.
 6. A scan whose check symbol is wrong never gives a job code.
 7. No job text, label or scan crashes the shop's program.
+
+## Other rules
+- The bars are as wide as the label allows, with no upper limit. For a smaller code, pass a narrower label.
+- A part of a dot at the label's edge is left unused, and an odd spare dot goes to the right margin.
+- Where plans tie, the planner stays in the set that it's in, and otherwise prefers B, then C, then A.
+- A scan needn't be of a shortest code, so labels from other writers are read too.
+- A scan is refused if it spells nothing, or has any of FNC1 to FNC4, as GS1 shipping labels do.
+- A scan is refused if it seems to have a start and a stop from both ends.
+- Code 128's check symbol gives no weight to every 103rd symbol, so in a code that long it can't catch a misreading of that one.

@@ -1,3 +1,72 @@
 # shirtcode
 
-A library for C programs that writes job codes as Code 128 barcodes, and reads scans of them back.
+A library for C programs that writes job codes as Code 128 barcodes, and reads scans of them back. Your program keeps the printer and the scanner.
+
+- `shirtcode_encode` takes an ASCII job code, a label's width and the size of a printer dot, both in any one unit. It returns a left margin, the widths of the bars and spaces, and a right margin, all in dots.
+- `shirtcode_decode` takes the measured widths from the first bar to the last, without the margins, as whole numbers in any one unit and in either direction. It returns the job code.
+
+Neither keeps any state, so any thread may call them. The generated shirtcode.h lists the ways in which each can refuse.
+
+## Try it
+hosts/c/label.c is a small caller. This builds it, and makes a code for a 20 mm label with dots of 0.125 mm.
+```sh
+stet build --lib c shirtcode.stet -o dist/c    # To ship, write release in place of build.
+cc -O2 -iquote dist/c hosts/c/label.c dist/c/libshirtcode.a -pthread -o dist/label
+
+dist/label print 42 20000 125
+# margins 34 and 34 dots, module 2
+# 4 2 2 4 6 4 2 2 4 2 6 6 2 6 4 2 6 2 4 6 6 2 2 2 4
+
+dist/label print TEE-20270106-xl 50000 125 | tail -n 1 | dist/label scan
+# TEE-20270106-xl
+```
+
+## Call it
+```c
+#include <stdio.h>
+#include "shirtcode.h"
+
+int main(void) {
+  shirtcode_Bytes job = {.data = (const uint8_t *)"TEE-1234", .size = 8};
+  shirtcode_Label label = {.width = 50000, .dot_size = 125};
+  shirtcode_BarcodeOrEncodeError made = shirtcode_encode(job, &label);
+  if (made.kind != shirtcode_BarcodeOrEncodeError_ok) return 1;  // made.failed says why.
+
+  // A printer would skip made.ok.left_margin dots, and then draw these, beginning with a bar.
+  shirtcode_IntSlice widths = {.data = made.ok.widths.data, .size = made.ok.widths.size};
+
+  shirtcode_U8ListOrScanError read = shirtcode_decode(widths);
+  shirtcode_drop_Barcode(&made.ok);
+  if (read.kind != shirtcode_U8ListOrScanError_ok) return 1;
+
+  fwrite(read.ok.data, 1, read.ok.size, stdout);  // It has no zero byte at its end.
+  shirtcode_drop_U8List(&read.ok);
+}
+```
+
+## What's proved
+- The widths that `encode` returns decode to the same job code, from either end.
+- No run of symbols spells the job code in fewer, whatever switches and shifts it uses.
+- Each width is its entry in the pattern table times one whole number of dots.
+- Each margin is at least 10 modules, where a module is the narrowest bar's width. The code is centered, and with its margins it covers exactly the label's whole dots.
+- On a label with a positive width and dot size, an ASCII job that isn't empty is refused exactly when it wouldn't fit with modules of one dot. Any other job or label is refused.
+- Any list of widths gives the same job code, or the same refusal, when it's reversed.
+- `decode` only returns a job code if the symbols that it recognized spell it, and their check symbol is right.
+- No input makes either call panic. Running out of memory still ends the process, unless the call is inside `shirtcode_TRY`.
+
+## What's only tested
+- Recognizing symbols in widths that aren't exact: ink spread of up to 0.58 of a module, edges that are an eighth of a module out, and a scanner that speeds up.
+- That the module is the widest that fits, and which reason a refusal gives.
+- That the pattern table and the character sets are Code 128's. They were written without a copy of the standard, and are tested against the table's own regularities, a second spelling of it and two well-known codes. No real printer or scanner has been tried.
+- The calls from C, including several threads at once and a job of a million bytes, which test/hosts.sh runs.
+
+## Where things are
+| File | What it has |
+|-|-|
+| shirtcode.stet | The two calls, fitting to a label, and the check symbol |
+| sets.stet | What symbols spell in sets A, B and C |
+| planner.stet | Where to switch and shift |
+| bars.stet | The pattern table, and drawing |
+| measure.stet | Recognizing a symbol from measured widths |
+| proofs/ | The longer proofs |
+| hosts/c/ | The small caller, and the tests in C |
