@@ -22,7 +22,7 @@ pub spec fn is_shortest(symbols: [Symbol], text: [u8]) -> Bool {
 
 // Returns a start symbol and the data symbols for a text.
 pub fn plan(text: [u8]) -> List<Symbol> {
-  proved require text.all(byte => byte < 128)
+  require text.all(byte => byte < 128)
 
   claim spells(result, text)
   claim is_shortest(result, text)
