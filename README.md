@@ -49,6 +49,7 @@ int main(void) {
 - No run of symbols spells the job code in fewer, whatever switches and shifts it uses.
 - Each width is its entry in the pattern table times one whole number of dots.
 - Each margin is at least 10 modules, where a module is the narrowest bar's width. The code is centered, and with its margins it covers exactly the label's whole dots.
+- The module is the widest that fits: with one more dot, the code and its margins would run off the label.
 - On a label with a positive width and dot size, an ASCII job that isn't empty is refused exactly when it wouldn't fit with modules of one dot. Any other job or label is refused.
 - Any list of widths gives the same job code, or the same refusal, when it's reversed.
 - `decode` only returns a job code if the symbols that it recognized spell it, and their check symbol is right.
@@ -56,7 +57,7 @@ int main(void) {
 
 ## What's only tested
 - Recognizing symbols in widths that aren't exact: ink spread of up to 0.58 of a module, edges that are an eighth of a module out, and a scanner that speeds up.
-- That the module is the widest that fits, and which reason a refusal gives.
+- Which reason a refusal gives.
 - That the pattern table and the character sets are Code 128's. They were written without a copy of the standard, and are tested against the table's own regularities, a second spelling of it and two well-known codes. No real printer or scanner has been tried.
 - The calls from C, including several threads at once and a job of a million bytes, which test/hosts.sh runs.
 

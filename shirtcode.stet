@@ -43,9 +43,12 @@ export fn encode(job: [u8], label: Label) -> Barcode fails EncodeError {
   claim if succeeds { is_code_for(job, planner.plan(job), result) }
   claim if succeeds { fills(result, label.width / label.dot_size) }
 
+  // With one more dot to a module, the code and its margins would run off the label.
+  claim if succeeds { not fits(planner.plan(job), result.module_dots + 1, label) }
+
   // An ASCII job is refused only if it's empty, or wouldn't fit even with modules of one dot.
   claim if label.width > 0 and label.dot_size > 0 and job.size > 0 and job.all(byte => byte < 128) {
-    succeeds == (dots_needed(planner.plan(job).size + 1) * label.dot_size <= label.width)
+    succeeds == fits(planner.plan(job), 1, label)
   } else {
     fails
   }
@@ -74,6 +77,11 @@ spec fn fills(code: Barcode, label_dots: Int) -> Bool {
     and code.left_margin + code.widths.sum() + code.right_margin == label_dots
 }
 
+// Whether the label has room for these symbols, a check symbol, a stop and both margins.
+spec fn fits(symbols: [Symbol], module_dots: Int, label: Label) -> Bool {
+  dots_needed(symbols.size + 1) * module_dots * label.dot_size <= label.width
+}
+
 spec fn dots_needed(symbol_count: Int) -> Int { 10 + 11 * symbol_count + 13 + 10 }
 
 spec fn checksum(symbols: [Symbol]) -> Symbol { weighted_sum(symbols) % 103 }
@@ -89,6 +97,10 @@ spec fn weighted_sum(symbols: [Symbol]) -> Int {
 fn fit(symbols: [Symbol], label_dots: Int) -> Barcode fails EncodeError {
   claim succeeds == (dots_needed(symbols.size) <= label_dots)
   claim if succeeds { fills(result, label_dots) }
+  claim if succeeds {
+    dots_needed(symbols.size) * (result.module_dots + 1) > label_dots
+  }
+
   claim if succeeds { bars.is_drawing(result.widths, symbols, result.module_dots) }
 
   code_modules = symbols.size * bars.symbol_modules + bars.stop_modules
