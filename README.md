@@ -50,14 +50,14 @@ int main(void) {
 - Each width is its entry in the pattern table times one whole number of dots.
 - Each margin is at least 10 modules, where a module is the narrowest bar's width. The code is centered, and with its margins it covers exactly the label's whole dots.
 - The module is the widest that fits: with one more dot, the code and its margins would run off the label.
-- On a label with a positive width and dot size, an ASCII job that isn't empty is refused exactly when it wouldn't fit with modules of one dot. Any other job or label is refused.
+- On a label with a positive width and dot size, an ASCII job that isn't empty is refused exactly when it wouldn't fit with modules of one dot. Any other job or label is refused. A refusal gives the first reason that applies, with the right position or number of dots.
 - Any list of widths gives the same job code, or the same refusal, when it's reversed.
 - `decode` only returns a job code if the symbols that it recognized spell it, and their check symbol is right.
 - No input makes either call panic. Running out of memory still ends the process, unless the call is inside `shirtcode_TRY`.
 
 ## What's only tested
 - Recognizing symbols in widths that aren't exact: ink spread of up to 0.58 of a module, edges that are an eighth of a module out, and a scanner that speeds up.
-- Which reason a refusal gives.
+- Which reason `decode` gives for a refusal.
 - That the pattern table and the character sets are Code 128's. They were written without a copy of the standard, and are tested against the table's own regularities, a second spelling of it and two well-known codes. No real printer or scanner has been tried.
 - The calls from C, including several threads at once and a job of a million bytes, which test/hosts.sh runs.
 

@@ -53,6 +53,8 @@ export fn encode(job: [u8], label: Label) -> Barcode fails EncodeError {
     fails
   }
 
+  claim if fails error { is_reason_to_refuse(error, job, label) }
+
   if label.width <= 0 or label.dot_size <= 0 { fail :bad_label }
   if job.is_empty() { fail :empty_job }
   if job.find_where(byte => byte >= 128) is some(at) { fail :not_ascii(at) }
@@ -60,6 +62,20 @@ export fn encode(job: [u8], label: Label) -> Barcode fails EncodeError {
   var symbols = planner.plan(job)
   symbols.push(check_symbol(symbols))
   fit(symbols, label.width / label.dot_size)
+}
+
+// Whether the error is true of the job and the label, and none that's listed before it is.
+spec fn is_reason_to_refuse(error: EncodeError, job: [u8], label: Label) -> Bool {
+  is_label = label.width > 0 and label.dot_size > 0
+  match error {
+    :bad_label => not is_label
+    :empty_job => is_label and job.size == 0
+    :not_ascii(at) => is_label and job.find_where(byte => byte > 127) == at
+    :too_wide(dots) => is_label
+      and job.size > 0
+      and job.all(byte => byte < 128)
+      and dots == dots_needed(planner.plan(job).size + 1)
+  }
 }
 
 spec fn is_code_for(job: [u8], symbols: [Symbol], code: Barcode) -> Bool {
@@ -96,6 +112,10 @@ spec fn weighted_sum(symbols: [Symbol]) -> Int {
 
 fn fit(symbols: [Symbol], label_dots: Int) -> Barcode fails EncodeError {
   claim succeeds == (dots_needed(symbols.size) <= label_dots)
+  claim if fails error {
+    error is :too_wide(dots) and dots == dots_needed(symbols.size)
+  }
+
   claim if succeeds { fills(result, label_dots) }
   claim if succeeds {
     dots_needed(symbols.size) * (result.module_dots + 1) > label_dots
