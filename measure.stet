@@ -18,9 +18,42 @@ pub spec fn are_widths(widths: [Int], count: Int) -> Bool {
   widths.size == count and every width in widths { width > 0 }
 }
 
+// The rule for which measured widths count as a pattern. Each two neighbors among the first five
+// round to the pattern's modules, and the three bars together are within 1.75 modules of its bars.
+// It's there to check the code below, so it mustn't call any of that.
+pub spec fn counts_as(widths: [Int], pattern: [Int]) -> Bool {
+  if not (are_widths(widths, 6) and pattern.size == 6) { return false }
+
+  total = widths.sum()
+  dark = widths[0] + widths[2] + widths[4]
+  dark_modules = pattern[0] + pattern[2] + pattern[4]
+  (4 * dark_modules - 7) * total < 4 * 11 * dark < (4 * dark_modules + 7) * total
+    and every at in 0..4 {
+      rounds_to(widths[at] + widths[at + 1], total, pattern[at] + pattern[at + 1])
+    }
+}
+
+// The stop's last bar is measured with the space before it, in the modules of the first six widths.
+pub spec fn counts_as_stop(widths: [Int]) -> Bool {
+  are_widths(widths, 7)
+    and counts_as(widths[..6], [2, 3, 3, 1, 1, 1])
+    and rounds_to(widths[5] + widths[6], widths[..6].sum(), 1 + 2)
+}
+
+// Whether a part is within half a module of so many, if the total is 11 of them. A half rounds up.
+pub spec fn rounds_to(part: Int, total: Int, modules: Int) -> Bool {
+  (2 * modules - 1) * total <= 2 * 11 * part < (2 * modules + 1) * total
+}
+
 // Returns the symbol that three bars and three spaces stand for.
 pub fn symbol_of(widths: [Int]) -> Symbol? {
   proved require are_widths(widths, 6)
+
+  claim every symbol: Symbol {
+    (result == symbol) == counts_as(widths, bars.pattern(symbol))
+  }
+
+  proof finds_what_counts(widths)
 
   symbol = try shapes.find(shape_of(widths))
   if has_ink_of(widths, bars.pattern(symbol)) { symbol } else { none }
@@ -30,7 +63,10 @@ pub fn symbol_of(widths: [Int]) -> Symbol? {
 pub fn is_stop(widths: [Int]) -> Bool {
   proved require are_widths(widths, 7)
 
+  claim result == counts_as_stop(widths)
+
   stop = bars.stop_pattern
+  proof follows_rule(widths[..6], stop[..6])
   shape_of(widths[..6]) == shape_of(stop[..6])
     and has_ink_of(widths[..6], stop[..6])
     and has_last_bar(widths)
