@@ -52,7 +52,7 @@ int main(void) {
 - The module is the widest that fits: with one more dot, the code and its margins would run off the label.
 - On a label with a positive width and dot size, an ASCII job that isn't empty is refused exactly when it wouldn't fit with modules of one dot. Any other job or label is refused. A refusal gives the first reason that applies, with the right position or number of dots.
 - Any list of widths gives the same job code, or the same refusal, when it's reversed.
-- `decode` only returns a job code if the symbols that it recognized spell it, and their check symbol is right.
+- `decode` returns a job code exactly when, from one end, the widths count as symbols that spell it, the right check symbol and a stop. The exceptions are an empty code, and a scan that has a start and a stop from both ends, which are always refused.
 - Six widths are recognized as a symbol exactly when they meet a rule that's stated apart from the code: each two neighbors among the first five round to the pattern's modules, and the three bars together are within 1.75 modules of its bars. So no widths count as two symbols. For the stop, the last space and bar also round to 3 modules.
 - No input makes either call panic. Running out of memory still ends the process, unless the call is inside `shirtcode_TRY`.
 

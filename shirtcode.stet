@@ -152,8 +152,12 @@ pub type ScanError =
 // Returns the job code in a scan, which may have been made in either direction. The widths are
 // those of each bar and space, from the first bar to the last, in any one unit.
 export fn decode(widths: [Int]) -> List<u8> fails ScanError {
-  // A job comes only from symbols that spell it, and that end with the right check symbol.
+  // A job is never empty, and comes only from symbols that spell it, then the right check symbol
+  // and a stop.
   claim if succeeds { shows(widths, result) or shows(widths.reversed(), result) }
+
+  // It never guesses the direction.
+  claim if has_start_and_stop(widths) and has_start_and_stop(widths.reversed()) { fails }
 
   if widths.any(width => width <= 0) { fail :bad_width }
 
@@ -168,21 +172,38 @@ spec fn shows(widths: [Int], job: [u8]) -> Bool {
   any symbols: List<Symbol> { is_scan_of(widths, symbols) and carries(symbols, job) }
 }
 
+// Whether the widths count as just these symbols and then a stop.
 spec fn is_scan_of(widths: [Int], symbols: [Symbol]) -> Bool {
-  widths.size == 6 * symbols.size + 7
-    and (every width in widths { width > 0 })
-    and every at, symbol in symbols { measure.symbol_of(widths[6 * at..6 * at + 6]) == symbol }
+  measure.are_widths(widths, 6 * symbols.size + 7)
+    and (every at, symbol in symbols { has_symbol_at(widths, at, symbol) })
+    and measure.counts_as_stop(widths[widths.size - 7..])
+}
+
+spec fn has_symbol_at(widths: [Int], at: Int, symbol: Symbol) -> Bool {
+  0 <= at
+    and 6 * at + 6 <= widths.size
+    and measure.counts_as(widths[6 * at..6 * at + 6], bars.pattern(symbol))
+}
+
+// Between them there has to be room for a whole number of symbols, and at least for the check.
+spec fn has_start_and_stop(widths: [Int]) -> Bool {
+  widths.size >= 19
+    and (widths.size - 7) % 6 == 0
+    and (any start in 103..=105 { has_symbol_at(widths, 0, start) })
+    and measure.counts_as_stop(widths[widths.size - 7..])
 }
 
 spec fn carries(symbols: [Symbol], job: [u8]) -> Bool {
   check = symbols.last() else return false
   checked = symbols[..symbols.size - 1]
-  check == checksum(checked) and sets.spells(checked, job)
+  job.size > 0 and check == checksum(checked) and sets.spells(checked, job)
 }
 
 // Returns whether the widths are a start, at least a check symbol, and a stop.
 fn is_framed(widths: [Int]) -> Bool {
   proved require every width in widths { width > 0 }
+
+  claim result == has_start_and_stop(widths)
 
   widths.size >= 2 * 6 + 7
     and widths.size % 6 == 1
@@ -193,11 +214,13 @@ fn is_framed(widths: [Int]) -> Bool {
 
 // Returns the symbols that come before the stop.
 fn symbols_of(widths: [Int]) -> List<Symbol> fails ScanError {
-  proved require widths.size >= 7, widths.size % 6 == 1, every width in widths { width > 0 }
+  proved require has_start_and_stop(widths), every width in widths { width > 0 }
 
   claim if succeeds { is_scan_of(widths, result) }
   claim if fails {
-    any at in 0..(widths.size - 7) / 6 { measure.symbol_of(widths[6 * at..6 * at + 6]) is none }
+    any at in 0..(widths.size - 7) / 6 {
+      every symbol: Symbol { not has_symbol_at(widths, at, symbol) }
+    }
   }
 
   var symbols = List<Symbol>()

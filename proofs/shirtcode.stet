@@ -26,22 +26,36 @@ pub proof fn label_scans_back(job: [u8], label: Label) {
 proof fn drawing_scans_back(widths: [Int], plan: [Symbol], job: [u8], module_dots: Int) {
   require job.size > 0, sets.spells(plan, job), module_dots > 0
   require bars.is_drawing(widths, plan + [checksum(plan)], module_dots)
-  require every width in widths { width > 0 }
+  require widths.size <= Size.max_items(), every width in widths { width > 0 }
 
   claim decode(widths) == job
 
   symbols = plan + [checksum(plan)]
-  prove every at, symbol in symbols { measure.symbol_of(widths[6 * at..6 * at + 6]) == symbol } by {
+  prove every at, symbol in symbols { has_symbol_at(widths, at, symbol) } by {
     measure.recognizes_symbol(widths[6 * at..6 * at + 6], symbol, module_dots)
   }
 
-  sets.stays_unreadable(plan, 1)
   stop = widths[widths.size - 7..]
   measure.recognizes_stop(stop, module_dots)
-  prove is_framed(widths)
   prove widths.reversed()[..6] == stop.reversed()[..6]
-  prove not is_framed(widths.reversed())
-  prove symbols_of(widths) == symbols
+  prove not has_start_and_stop(widths.reversed())
   prove symbols[..plan.size] == plan
+  scan_is_read(widths, symbols, job)
+}
+
+// Whatever counts as a job's symbols and a stop is read, unless it looks whole from its far end
+// too.
+pub proof fn scan_is_read(widths: [Int], symbols: [Symbol], job: [u8]) {
+  require widths.size <= Size.max_items(), is_scan_of(widths, symbols), carries(symbols, job)
+  require not has_start_and_stop(widths.reversed())
+
+  claim decode(widths) == job
+
+  sets.stays_unreadable(symbols[..symbols.size - 1], 1)
+  prove has_symbol_at(widths, 0, symbols[0])
+  prove has_start_and_stop(widths)
+  prove every at, symbol in symbols { measure.symbol_of(widths[6 * at..6 * at + 6]) == symbol }
+  prove symbols_of(widths) succeeds
+  prove symbols_of(widths) == symbols
   prove job_of(symbols_of(widths)) == job
 }
