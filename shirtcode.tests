@@ -120,6 +120,23 @@ test "a scan that's cut short is refused" {
   }
 }
 
+// Between its ends, the label for job 19 is the label for job 20 backward. Only the ends tell them
+// apart, so a reader that preferred one direction could put the wrong artwork on a shirt.
+fn between(head: [Int], tail: [Int]) -> List<Int> {
+  copy head + widths_of("221132 213212").map(modules => 10 * modules) + copy tail
+}
+
+test "a scan with a start and a stop from both ends is refused" {
+  // With the bar after it, this counts both as start C and as a stop that's read backward.
+  blurred_head = [16, 8, 8, 14, 26, 24]
+  blurred_tail = [20, 24, 26, 14, 8, 8, 16]
+
+  expect decode(between(blurred_head, [20, 30, 30, 10, 10, 10, 20])) == "19".bytes
+  expect decode(between([20, 10, 10, 20, 30, 20], blurred_tail)) == "19".bytes
+  expect decode(between([20, 10, 10, 10, 30, 30], blurred_tail)) == "20".bytes
+  expect is_refused_both_ways(between(blurred_head, blurred_tail), :no_code)
+}
+
 test "a refused scan says what was wrong" {
   expect is_refused_both_ways(widths_of("211232 112133 112233 2330112"), :bad_width)
   expect is_refused_both_ways([-1], :bad_width)
