@@ -52,13 +52,12 @@ int main(void) {
 - The module is the widest that fits: with one more dot, the code and its margins would run off the label.
 - On a label with a positive width and dot size, an ASCII job that isn't empty is refused exactly when it wouldn't fit with modules of one dot. Any other job or label is refused. A refusal gives the first reason that applies, with the right position or number of dots.
 - Any list of widths gives the same job code, or the same refusal, when it's reversed.
-- `decode` returns a job code exactly when, from one end, the widths count as symbols that spell it, the right check symbol and a stop. The exceptions are an empty code, and a scan that has a start and a stop from both ends, which are always refused.
+- `decode` returns a job code exactly when, from one end, the widths count as symbols that spell it, the right check symbol and a stop. The exceptions are an empty code, and a scan that has a start and a stop from both ends, which are always refused. A refusal gives the first reason that applies, and the first symbol that's unreadable.
 - Six widths are recognized as a symbol exactly when they meet a rule that's stated apart from the code: each two neighbors among the first five round to the pattern's modules, and the three bars together are within 1.75 modules of its bars. So no widths count as two symbols. For the stop, the last space and bar also round to 3 modules.
 - No input makes either call panic. Running out of memory still ends the process, unless the call is inside `shirtcode_TRY`.
 
 ## What's only tested
 - Recognizing symbols in widths that aren't exact: ink spread of up to 0.58 of a module, edges that are an eighth of a module out, and a scanner that speeds up.
-- Which reason `decode` gives for a refusal.
 - That the pattern table and the character sets are Code 128's. They were written without a copy of the standard, and are tested against the table's own regularities, a second spelling of it and two well-known codes. No real printer or scanner has been tried.
 - The calls from C, including several threads at once and a job of a million bytes, which test/hosts.sh runs.
 

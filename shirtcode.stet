@@ -158,6 +158,7 @@ export fn decode(widths: [Int]) -> List<u8> fails ScanError {
 
   // It never guesses the direction.
   claim if has_start_and_stop(widths) and has_start_and_stop(widths.reversed()) { fails }
+  claim if fails error { is_reason_to_reject(error, widths) }
 
   if widths.any(width => width <= 0) { fail :bad_width }
 
@@ -170,6 +171,35 @@ export fn decode(widths: [Int]) -> List<u8> fails ScanError {
 
 spec fn shows(widths: [Int], job: [u8]) -> Bool {
   any symbols: List<Symbol> { is_scan_of(widths, symbols) and carries(symbols, job) }
+}
+
+// Whether the error is true of the scan, and none that's listed before it is.
+spec fn is_reason_to_reject(error: ScanError, widths: [Int]) -> Bool {
+  if any width in widths { width <= 0 } { return error is :bad_width }
+
+  is_forward = has_start_and_stop(widths)
+  if is_forward == has_start_and_stop(widths.reversed()) { return error is :no_code }
+
+  scan = if is_forward { widths } else { widths.reversed() }
+  is_first_unreadable(error, scan)
+    or any symbols: List<Symbol> { is_scan_of(scan, symbols) and is_fault_of(error, symbols) }
+}
+
+spec fn is_first_unreadable(error: ScanError, widths: [Int]) -> Bool {
+  error is :unreadable_symbol(at)
+    and 0 <= at < (widths.size - 7) / 6
+    and not is_readable_at(widths, at)
+    and every earlier in 0..at { is_readable_at(widths, earlier) }
+}
+
+spec fn is_readable_at(widths: [Int], at: Int) -> Bool {
+  any symbol: Symbol { has_symbol_at(widths, at, symbol) }
+}
+
+spec fn is_fault_of(error: ScanError, symbols: [Symbol]) -> Bool {
+  check = symbols.last() else return false
+  if check != checksum(symbols[..symbols.size - 1]) { return error is :wrong_check_symbol }
+  error is :not_a_job and every job: List<u8> { not carries(symbols, job) }
 }
 
 // Whether the widths count as just these symbols and then a stop.
@@ -217,11 +247,7 @@ fn symbols_of(widths: [Int]) -> List<Symbol> fails ScanError {
   proved require has_start_and_stop(widths), every width in widths { width > 0 }
 
   claim if succeeds { is_scan_of(widths, result) }
-  claim if fails {
-    any at in 0..(widths.size - 7) / 6 {
-      every symbol: Symbol { not has_symbol_at(widths, at, symbol) }
-    }
-  }
+  claim if fails error { is_first_unreadable(error, widths) }
 
   var symbols = List<Symbol>()
   for at in 0..(widths.size - 7) / 6 {
@@ -236,6 +262,7 @@ fn job_of(symbols: [Symbol]) -> List<u8> fails ScanError {
   proved require symbols.size > 0
 
   claim if succeeds { carries(symbols, result) }
+  claim if fails error { is_fault_of(error, symbols) }
 
   checked = symbols[..symbols.size - 1]
   if symbols[checked.size] != check_symbol(checked) { fail :wrong_check_symbol }

@@ -54,8 +54,18 @@ pub proof fn scan_is_read(widths: [Int], symbols: [Symbol], job: [u8]) {
   sets.stays_unreadable(symbols[..symbols.size - 1], 1)
   prove has_symbol_at(widths, 0, symbols[0])
   prove has_start_and_stop(widths)
-  prove every at, symbol in symbols { measure.symbol_of(widths[6 * at..6 * at + 6]) == symbol }
-  prove symbols_of(widths) succeeds
-  prove symbols_of(widths) == symbols
+  reads_symbols(widths, symbols)
   prove job_of(symbols_of(widths)) == job
+}
+
+proof fn reads_symbols(widths: [Int], symbols: [Symbol]) {
+  require widths.size <= Size.max_items(), has_start_and_stop(widths), is_scan_of(widths, symbols)
+
+  claim symbols_of(widths) == symbols
+
+  if symbols_of(widths) fails :unreadable_symbol(at) {
+    prove has_symbol_at(widths, at, symbols[at])
+  }
+
+  prove every at, symbol in symbols { measure.symbol_of(widths[6 * at..6 * at + 6]) == symbol }
 }
