@@ -46,6 +46,7 @@ int main(void) {
 
 ## What's proved
 - The widths that `encode` returns decode to the same job code, from either end.
+- Another writer's code is read too, from either end, whatever sets, switches and shifts it uses to spell a job code.
 - No run of symbols spells the job code in fewer, whatever switches and shifts it uses.
 - Each width is its entry in the pattern table times one whole number of dots.
 - Each margin is at least 10 modules, where a module is the narrowest bar's width. The code is centered, and with its margins it covers exactly the label's whole dots.

@@ -77,6 +77,53 @@ test "a code that another writer planned differently is read" {
   expect decode(widths) == "PJJ123C".bytes
 }
 
+// Another writer, made from the standard's rules alone, which switches and shifts as it's told.
+type Pair = Int where 0 <= it <= 99
+type Choice = in_a(Ascii) | in_b(Ascii) | in_c(Pair)
+
+fn written_by_choice(choices: [Choice]) -> (List<Symbol>, List<u8>) {
+  var symbols = List<Symbol>(), job = List<u8>(), set = -1
+  for choice in choices {
+    wanted = match choice {
+      :in_a(_) => 0
+      :in_b(_) => 1
+      :in_c(_) => 2
+    }
+
+    if wanted != set {
+      symbols.push(if symbols.is_empty() { 103 + wanted } else { 101 - wanted })
+    }
+
+    set = wanted
+
+    match choice {
+      :in_a(character) | :in_b(character) => {
+        needs_shift = if set == 0 { character >= 96 } else { character < 32 }
+        if needs_shift { symbols.push(98) }
+        symbols.push((Int(character) + 64) % 96)
+        job.push(u8(character))
+      }
+      :in_c(pair) => {
+        symbols.push(pair)
+        job.extend(pair.zero_pad(2))
+      }
+    }
+  }
+
+  (symbols, job)
+}
+
+test "a code is read whichever sets its writer chose" (first: Choice, rest: List<Choice>) {
+  (symbols, job) = written_by_choice([first] + rest)
+  widths = drawn_with_check(symbols)
+  expect decode(widths) == job and decode(widths.reversed()) == job
+}
+
+test "switches that spell nothing are read past" {
+  expect decode(drawn_with_check([103, 99, 100, 101, 33, 100, 99])) == "A".bytes
+  expect is_refused_both_ways(drawn_with_check([103, 99, 100]), :not_a_job)
+}
+
 test "a smudged label is read by a wand that speeds up" {
   job = "TEE-20270106-xl\t0042"
   exact = encode(job, dots(400)).widths

@@ -17,18 +17,17 @@ pub proof fn label_scans_back(job: [u8], label: Label) {
   }
 
   if encode(job, label) returns code {
-    plan = planner.plan(job)
-    drawing_scans_back(code.widths, plan, job, code.module_dots)
-    direction_is_ignored(code.widths)
+    any_writers_code_is_read(code.widths, planner.plan(job), job, code.module_dots)
   }
 }
 
-proof fn drawing_scans_back(widths: [Int], plan: [Symbol], job: [u8], module_dots: Int) {
+// Any run of symbols that spells a job is read, whatever switches and shifts its writer chose.
+pub proof fn any_writers_code_is_read(widths: [Int], plan: [Symbol], job: [u8], module_dots: Int) {
   require job.size > 0, sets.spells(plan, job), module_dots > 0
   require bars.is_drawing(widths, plan + [checksum(plan)], module_dots)
-  require widths.size <= Size.max_items(), every width in widths { width > 0 }
+  require widths.size <= Size.max_items()
 
-  claim decode(widths) == job
+  claim decode(widths) == job and decode(widths.reversed()) == job
 
   symbols = plan + [checksum(plan)]
   prove every at, symbol in symbols { has_symbol_at(widths, at, symbol) } by {
@@ -37,10 +36,20 @@ proof fn drawing_scans_back(widths: [Int], plan: [Symbol], job: [u8], module_dot
 
   stop = widths[widths.size - 7..]
   measure.recognizes_stop(stop, module_dots)
+  prove every at, width in widths { width > 0 } by {
+    if at < 6 * symbols.size {
+      prove has_symbol_at(widths, at / 6, symbols[at / 6])
+      prove width == widths[6 * (at / 6)..6 * (at / 6) + 6][at % 6]
+    } else {
+      prove width == stop[at - 6 * symbols.size]
+    }
+  }
+
   prove widths.reversed()[..6] == stop.reversed()[..6]
   prove not has_start_and_stop(widths.reversed())
   prove symbols[..plan.size] == plan
   scan_is_read(widths, symbols, job)
+  direction_is_ignored(widths)
 }
 
 // Whatever counts as a job's symbols and a stop is read, unless it looks whole from its far end
