@@ -4,7 +4,7 @@
 // known by the widths of each bar and space together. Those are measured against the symbol's own
 // width, so the unit doesn't matter, and the scanner's speed may change along the way.
 
-part proofs/measure
+part proofs/measure, proofs/tolerance
 
 import ./bars { symbol_modules }
 import ./sets { Symbol }

@@ -23,13 +23,35 @@ test "ink may spread or shrink each bar by up to 0.58 of a module, and no more" 
   expect not is_stop(inked(bars.stop_pattern, 59 * sign))
 }
 
-test "every edge may be an eighth of a module out, either way" {
+// Moves each edge by `wobble`, forward where its bit in `signs` is set, and otherwise back.
+fn shaken(widths: [Int], wobble: Int, signs: Int) -> List<Int> {
+  errors = List.filled_by(widths.size + 1, edge => {
+    if ((signs >> edge) & 1) == 1 { wobble } else { -wobble }
+  })
+
+  List.filled_by(widths.size, at => widths[at] + errors[at + 1] - errors[at])
+}
+
+test "every edge may be an eighth of a module out, either way, even where ink has spread" {
+  (wobble, spread) = each((13, 0), (13, 32), (13, -32), (6, 46), (6, -46))
   for symbol in 0..=105 {
-    exact = inked(bars.pattern(symbol), 0)
-    for signs in 0..128 {
-      errors = List.filled_by(7, edge => if ((signs >> edge) & 1) == 1 { 13 } else { -13 })
-      expect symbol_of(List.filled_by(6, at => exact[at] + errors[at + 1] - errors[at])) == symbol
-    }
+    widths = inked(bars.pattern(symbol), spread)
+    for signs in 0..128 { expect symbol_of(shaken(widths, wobble, signs)) == symbol }
+  }
+
+  for signs in 0..256 {
+    stop = shaken(inked(bars.stop_pattern, spread), wobble, signs)
+    expect is_stop(stop) and symbol_of(stop.reversed()[..6]) is none
+  }
+}
+
+test "a little more spread than that may lose a symbol, but never gives another" {
+  spread = each(33, -33)
+  for symbol in 0..=105 {
+    widths = inked(bars.pattern(symbol), spread)
+    found = List.filled_by(128, signs => symbol_of(shaken(widths, 13, signs)))
+    expect found.any(other => other is none)
+    expect found.all(other => other is none or other == symbol)
   }
 }
 

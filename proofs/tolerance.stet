@@ -1,0 +1,201 @@
+// How far a print may be from its pattern and still be recognized. This is stated by what a printer
+// and a scanner do to the edges, and not by how `counts_as` measures them.
+
+part of measure
+
+// Its lengths are in a unit that's `subdivisions` times finer than the scan's, so a module needn't
+// be a whole number of the scanner's ticks.
+pub spec data Distortion {
+  subdivisions: Int,
+  module: Int,
+  // How much wider ink has made each bar. It's negative if the bars have shrunk.
+  spread: Int,
+  // How far any edge may be out, besides that.
+  wobble: Int,
+  // How far the first edge is out, which the widths don't show.
+  first_error: Int,
+}
+
+pub spec fn is_legible(widths: [Int], pattern: [Int]) -> Bool {
+  any blur: Distortion { is_tolerable(blur) and is_distorted(widths, pattern, blur) }
+}
+
+// Edges may be an eighth of a module out, with a spread of less than a third. With steadier edges
+// the spread may be more, up to 7/12 of a module.
+pub spec fn is_tolerable(blur: Distortion) -> Bool {
+  blur.subdivisions > 0
+    and 8 * blur.wobble <= blur.module
+    and 12 * (blur.spread.abs() + 2 * blur.wobble) < 7 * blur.module
+}
+
+pub spec fn is_distorted(widths: [Int], pattern: [Int], blur: Distortion) -> Bool {
+  widths.size == pattern.size and every edge in 0..=widths.size {
+    edge_error(widths, pattern, blur, edge).abs() <= blur.wobble
+  }
+}
+
+pub spec fn edge_error(widths: [Int], pattern: [Int], blur: Distortion, edge: Int) -> Int {
+  if not (0 <= edge <= widths.size and widths.size == pattern.size) { return 0 }
+
+  ends_bar = edge % 2 == 1
+  printed = pattern[..edge].sum() * blur.module + if ends_bar { blur.spread } else { 0 }
+  measured = blur.first_error + widths[..edge].sum() * blur.subdivisions
+  measured - printed
+}
+
+pub proof fn legible_symbol_counts(widths: [Int], pattern: [Int]) {
+  require bars.is_pattern(pattern), is_legible(widths, pattern)
+
+  claim counts_as(widths, pattern)
+
+  prove every blur: Distortion {
+    if is_tolerable(blur) and is_distorted(widths, pattern, blur) { counts_as(widths, pattern) }
+  } by {
+    tolerates_in_symbol(widths, pattern, blur)
+  }
+}
+
+pub proof fn legible_stop_counts(widths: [Int]) {
+  require is_legible(widths, bars.stop_pattern)
+
+  claim is_one_way_stop(widths)
+
+  prove every blur: Distortion {
+    if is_tolerable(blur) and is_distorted(widths, bars.stop_pattern, blur) {
+      is_one_way_stop(widths)
+    }
+  } by {
+    tolerates_in_stop(widths, blur)
+  }
+}
+
+// A code that ends like this doesn't seem to begin with a start when it's read from its far end.
+pub spec fn is_one_way_stop(widths: [Int]) -> Bool {
+  counts_as_stop(widths)
+    and every symbol: Symbol { not counts_as(widths.reversed()[..6], bars.pattern(symbol)) }
+}
+
+proof fn tolerates_in_symbol(widths: [Int], pattern: [Int], blur: Distortion) {
+  require bars.is_pattern(pattern), is_tolerable(blur), is_distorted(widths, pattern, blur)
+
+  claim counts_as(widths, pattern)
+
+  prove every at in 0..6 { widths[at] > 0 } by { width_is_between_edges(widths, pattern, blur, at) }
+
+  spec last_error = edge_error(widths, pattern, blur, 6)
+  prove edge_error(widths, pattern, blur, 0) == blur.first_error
+  prove widths.sum() * blur.subdivisions == 11 * blur.module + last_error - blur.first_error
+  prove every at in 0..4 {
+    rounds_to(widths[at] + widths[at + 1], widths.sum(), pattern[at] + pattern[at + 1])
+  } by {
+    pair_rounds(widths, pattern, blur, at, widths.sum())
+  }
+
+  width_is_between_edges(widths, pattern, blur, 0)
+  width_is_between_edges(widths, pattern, blur, 2)
+  width_is_between_edges(widths, pattern, blur, 4)
+  spec dark = widths[0] + widths[2] + widths[4]
+  ink_is_near(dark, widths.sum(), pattern[0] + pattern[2] + pattern[4], blur, last_error)
+}
+
+proof fn tolerates_in_stop(widths: [Int], blur: Distortion) {
+  require is_tolerable(blur), is_distorted(widths, bars.stop_pattern, blur)
+
+  claim is_one_way_stop(widths)
+
+  stop = bars.stop_pattern
+  prove every edge in 0..=6 {
+    edge_error(widths[..6], stop[..6], blur, edge) == edge_error(widths, stop, blur, edge)
+  }
+
+  tolerates_in_symbol(widths[..6], stop[..6], blur)
+  width_is_between_edges(widths, stop, blur, 0)
+  width_is_between_edges(widths, stop, blur, 6)
+  prove edge_error(widths, stop, blur, 0) == blur.first_error
+  prove widths[..6].sum() * blur.subdivisions
+    == 11 * blur.module + edge_error(widths, stop, blur, 6) - blur.first_error
+  pair_rounds(widths, stop, blur, 5, widths[..6].sum())
+  prove counts_as_stop(widths)
+
+  prove every at in 0..7 { widths[at] > 0 } by { cases at }
+  backward = widths.reversed()[..6]
+  prove every at in 0..6 { backward[at] == widths[6 - at] }
+  prove are_widths(backward, 6)
+  prove backward.sum() == widths[..6].sum() - widths[0] + widths[6]
+  pair_rounds(widths, stop, blur, 5, backward.sum())
+  pair_rounds(widths, stop, blur, 4, backward.sum())
+  pair_rounds(widths, stop, blur, 3, backward.sum())
+  pair_rounds(widths, stop, blur, 2, backward.sum())
+  prove every symbol: Symbol { not counts_as(backward, bars.pattern(symbol)) } by {
+    backward_stop_is_no_symbol(backward, symbol)
+  }
+}
+
+proof fn backward_stop_is_no_symbol(widths: [Int], symbol: Symbol) {
+  require are_widths(widths, 6)
+  require rounds_to(widths[0] + widths[1], widths.sum(), 3)
+  require rounds_to(widths[1] + widths[2], widths.sum(), 2)
+  require rounds_to(widths[2] + widths[3], widths.sum(), 2)
+  require rounds_to(widths[3] + widths[4], widths.sum(), 4)
+
+  claim not counts_as(widths, bars.pattern(symbol))
+
+  pattern = bars.pattern(symbol)
+  prove pattern[0] + pattern[1] != 3
+    or pattern[1] + pattern[2] != 2
+    or pattern[2] + pattern[3] != 2
+    or pattern[3] + pattern[4] != 4
+  prove widths.sum() > 0
+  rounds_one_way(widths[0] + widths[1], widths.sum(), 3, pattern[0] + pattern[1])
+  rounds_one_way(widths[1] + widths[2], widths.sum(), 2, pattern[1] + pattern[2])
+  rounds_one_way(widths[2] + widths[3], widths.sum(), 2, pattern[2] + pattern[3])
+  rounds_one_way(widths[3] + widths[4], widths.sum(), 4, pattern[3] + pattern[4])
+}
+
+proof fn rounds_one_way(part: Int, total: Int, modules: Int, other: Int) {
+  require total > 0, rounds_to(part, total, modules)
+
+  claim rounds_to(part, total, other) == (other == modules)
+}
+
+proof fn width_is_between_edges(widths: [Int], pattern: [Int], blur: Distortion, at: Int) {
+  require widths.size == pattern.size, 0 <= at < widths.size
+
+  spec spread = if at % 2 == 0 { blur.spread } else { -blur.spread }
+  spec error = edge_error(widths, pattern, blur, at + 1) - edge_error(widths, pattern, blur, at)
+  claim widths[at] * blur.subdivisions == pattern[at] * blur.module + spread + error
+}
+
+// Spread cancels out of two neighbors, and out of a whole symbol, which leaves two edges in each.
+proof fn pair_rounds(widths: [Int], pattern: [Int], blur: Distortion, at: Int, total: Int) {
+  require is_tolerable(blur), is_distorted(widths, pattern, blur), 0 <= at < widths.size - 1
+  require 2 <= pattern[at] + pattern[at + 1] <= 8
+  require (total * blur.subdivisions - 11 * blur.module).abs() <= 2 * blur.wobble
+
+  claim rounds_to(widths[at] + widths[at + 1], total, pattern[at] + pattern[at + 1])
+
+  width_is_between_edges(widths, pattern, blur, at)
+  width_is_between_edges(widths, pattern, blur, at + 1)
+  spec part = widths[at] + widths[at + 1]
+  spec modules = pattern[at] + pattern[at + 1]
+  prove (part * blur.subdivisions - modules * blur.module).abs() <= 2 * blur.wobble
+  prove rounds_to(part * blur.subdivisions, total * blur.subdivisions, modules) by { cases modules }
+}
+
+// The bars have three spreads and six edges, the first of which is the whole symbol's too.
+proof fn ink_is_near(dark: Int, total: Int, modules: Int, blur: Distortion, last_error: Int) {
+  spec fine_dark = dark * blur.subdivisions
+  spec fine_total = total * blur.subdivisions
+
+  require is_tolerable(blur), 3 <= modules <= 8
+  require blur.first_error.abs() <= blur.wobble, last_error.abs() <= blur.wobble
+  require (fine_dark - modules * blur.module - 3 * blur.spread + blur.first_error).abs()
+    <= 5 * blur.wobble
+  require fine_total == 11 * blur.module + last_error - blur.first_error
+
+  claim (4 * modules - 7) * total < 4 * 11 * dark < (4 * modules + 7) * total
+
+  prove (4 * modules - 7) * fine_total < 4 * 11 * fine_dark < (4 * modules + 7) * fine_total by {
+    cases modules
+  }
+}
