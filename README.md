@@ -47,6 +47,7 @@ int main(void) {
 ## What's proved
 - The widths that `encode` returns decode to the same job code, from either end.
 - Another writer's code is read too, from either end, whatever sets, switches and shifts it uses to spell a job code.
+- Any such code is still read if every edge is up to an eighth of a module out, and ink has also spread or shrunk the bars by less than a third of a module. With steadier edges the spread may be more: it and twice the edges' error have to come to less than 7/12 of a module. The module needn't be a whole number of the scanner's units, and may differ from one symbol to the next.
 - No run of symbols spells the job code in fewer, whatever switches and shifts it uses.
 - Each width is its entry in the pattern table times one whole number of dots.
 - Each margin is at least 10 modules, where a module is the narrowest bar's width. The code is centered, and with its margins it covers exactly the label's whole dots.
@@ -58,7 +59,7 @@ int main(void) {
 - No input makes either call panic. Running out of memory still ends the process, unless the call is inside `shirtcode_TRY`.
 
 ## What's only tested
-- Recognizing symbols in widths that aren't exact: ink spread of up to 0.58 of a module, edges that are an eighth of a module out, and a scanner that speeds up.
+- A scanner whose speed changes within a symbol, by one example.
 - That the pattern table and the character sets are Code 128's. They were written without a copy of the standard, and are tested against the table's own regularities, a second spelling of it and two well-known codes. No real printer or scanner has been tried.
 - The calls from C, including several threads at once and a job of a million bytes, which test/hosts.sh runs.
 

@@ -1,3 +1,5 @@
+import sim
+
 fn dots(count: Int) -> Label { Label { width: count, dot_size: 1 } }
 
 fn widths_of(digits: Str) -> List<Int> {
@@ -136,6 +138,23 @@ test "a smudged label is read by a wand that speeds up" {
 
   expect ticks_per_module < 1000
   expect decode(scan) == job.bytes and decode(scan.reversed()) == job.bytes
+}
+
+// In 24ths of a module, so this is all that's less than a third.
+type Spread = Int where -7 <= it <= 7
+type Ticks = Int where 1 <= it <= 50
+
+test "a whole code is read with ink spread and every edge an eighth of a module out" (
+  first: Choice,
+  rest: List<Choice>,
+  spread: Spread,
+  ticks: Ticks,
+) {
+  (symbols, job) = written_by_choice([first] + rest)
+  exact = drawn_with_check(symbols)
+  errors = List.filled_by(exact.size + 1, edge => 6 * Sim.below(2) - 3 + edge % 2 * spread)
+  scan = List.filled_by(exact.size, at => (24 * exact[at] + errors[at + 1] - errors[at]) * ticks)
+  expect decode(scan) == job and decode(scan.reversed()) == job
 }
 
 test "a damaged scan has the same outcome in either direction" (damage: List<(u8, u8)>) {

@@ -30,12 +30,48 @@ pub proof fn any_writers_code_is_read(widths: [Int], plan: [Symbol], job: [u8], 
   claim decode(widths) == job and decode(widths.reversed()) == job
 
   symbols = plan + [checksum(plan)]
+  prove every at, symbol in symbols {
+    measure.is_legible(widths[6 * at..6 * at + 6], bars.pattern(symbol))
+  } by {
+    measure.exact_is_legible(widths[6 * at..6 * at + 6], bars.pattern(symbol), module_dots)
+  }
+
+  measure.exact_is_legible(widths[widths.size - 7..], bars.stop_pattern, module_dots)
+  prove symbols[..plan.size] == plan
+  legible_code_is_read(widths, symbols, job)
+}
+
+// Each symbol may have a distortion of its own, so the scanner's speed may change between them.
+spec fn is_legible_print(widths: [Int], symbols: [Symbol]) -> Bool {
+  widths.size == 6 * symbols.size + 7
+    and measure.is_legible(widths[widths.size - 7..], bars.stop_pattern)
+    and every at, symbol in symbols {
+      measure.is_legible(widths[6 * at..6 * at + 6], bars.pattern(symbol))
+    }
+}
+
+// A valid code is read in spite of ink spread and shaky edges, within `measure.is_tolerable`.
+pub proof fn legible_code_is_read(widths: [Int], symbols: [Symbol], job: [u8]) {
+  require widths.size <= Size.max_items(), is_legible_print(widths, symbols), carries(symbols, job)
+
+  claim decode(widths) == job and decode(widths.reversed()) == job
+
+  legible_print_counts(widths, symbols)
+  scan_is_read(widths, symbols, job)
+  direction_is_ignored(widths)
+}
+
+proof fn legible_print_counts(widths: [Int], symbols: [Symbol]) {
+  require is_legible_print(widths, symbols)
+
+  claim is_scan_of(widths, symbols) and not has_start_and_stop(widths.reversed())
+
   prove every at, symbol in symbols { has_symbol_at(widths, at, symbol) } by {
-    measure.recognizes_symbol(widths[6 * at..6 * at + 6], symbol, module_dots)
+    measure.legible_symbol_counts(widths[6 * at..6 * at + 6], bars.pattern(symbol))
   }
 
   stop = widths[widths.size - 7..]
-  measure.recognizes_stop(stop, module_dots)
+  measure.legible_stop_counts(stop)
   prove every at, width in widths { width > 0 } by {
     if at < 6 * symbols.size {
       prove has_symbol_at(widths, at / 6, symbols[at / 6])
@@ -46,10 +82,6 @@ pub proof fn any_writers_code_is_read(widths: [Int], plan: [Symbol], job: [u8], 
   }
 
   prove widths.reversed()[..6] == stop.reversed()[..6]
-  prove not has_start_and_stop(widths.reversed())
-  prove symbols[..plan.size] == plan
-  scan_is_read(widths, symbols, job)
-  direction_is_ignored(widths)
 }
 
 // Whatever counts as a job's symbols and a stop is read, unless it looks whole from its far end

@@ -43,6 +43,19 @@ pub spec fn edge_error(widths: [Int], pattern: [Int], blur: Distortion, edge: In
   measured - printed
 }
 
+pub proof fn exact_is_legible(widths: [Int], pattern: [Int], module_dots: Int) {
+  require module_dots > 0, bars.is_scaled(widths, pattern, module_dots)
+
+  claim is_legible(widths, pattern)
+
+  exact = Distortion { subdivisions: 1, module: module_dots, spread: 0, wobble: 0, first_error: 0 }
+  prove every edge in 0..=widths.size {
+    widths[..edge].sum() == pattern[..edge].sum() * module_dots
+  }
+
+  prove is_tolerable(exact) and is_distorted(widths, pattern, exact)
+}
+
 pub proof fn legible_symbol_counts(widths: [Int], pattern: [Int]) {
   require bars.is_pattern(pattern), is_legible(widths, pattern)
 
