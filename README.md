@@ -48,6 +48,7 @@ int main(void) {
 - The widths that `encode` returns decode to the same job code, from either end.
 - Another writer's code is read too, from either end, whatever sets, switches and shifts it uses to spell a job code.
 - Any such code is still read if every edge is up to an eighth of a module out, and ink has also spread or shrunk the bars by less than a third of a module. With steadier edges the spread may be more: it and twice the edges' error have to come to less than 7/12 of a module. The module needn't be a whole number of the scanner's units, and may differ from one symbol to the next.
+- If the six widths of one symbol in such a code become anything else, it's refused or gives the same job code, and never another. That leaves out every 103rd symbol after the start, to which Code 128's check gives no weight.
 - No run of symbols spells the job code in fewer, whatever switches and shifts it uses.
 - Each width is its entry in the pattern table times one whole number of dots.
 - Each margin is at least 10 modules, where a module is the narrowest bar's width. The code is centered, and with its margins it covers exactly the label's whole dots.

@@ -119,3 +119,11 @@ pub proof fn stays_unreadable(symbols: [Symbol], size: Int) {
   require 1 <= size <= symbols.size
   claim if reading(symbols[..size]) is none { reading(symbols) is none }
 }
+
+pub proof fn starts_only_first(symbols: [Symbol], at: Int) {
+  require 0 <= at < symbols.size, reading(symbols) is not none
+
+  claim (symbols[at] >= 103) == (at == 0)
+
+  stays_unreadable(symbols, at + 1)
+}

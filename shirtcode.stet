@@ -3,7 +3,7 @@
 // A panic would end the shop's program.
 must not panic
 
-part proofs/shirtcode
+part proofs/shirtcode, proofs/smudge
 
 import ./bars
 import ./measure

@@ -178,6 +178,17 @@ test "a symbol that's misread as any other is caught" {
   }
 }
 
+test "in a long code, only a misreading of every 103rd symbol gets past the check" {
+  var symbols = planner.plan("A".repeat(210))
+  symbols.push(check_symbol(symbols))
+  for at in 1..=210 {
+    var misread = copy symbols
+    misread[at] = 34
+    expect outcome(bars.draw(misread, 1)).1
+      == if at is 103 | 206 { none } else { :wrong_check_symbol }
+  }
+}
+
 test "a scan that's cut short is refused" {
   widths = encode("TEE-1234", dots(400)).widths
   for size in 0..widths.size {

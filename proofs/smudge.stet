@@ -1,0 +1,98 @@
+// Why a smudge on one symbol can't turn a label into another job's.
+
+part of shirtcode
+
+// The six widths of the symbol at `at` may have become anything at all. Code 128's check gives no
+// weight to every 103rd symbol, so those are left out.
+pub proof fn smudge_never_gives_another_job(
+  widths: [Int],
+  symbols: [Symbol],
+  job: [u8],
+  smudged: [Int],
+  at: Int,
+) {
+  require is_legible_print(widths, symbols), carries(symbols, job)
+  require 0 <= at < symbols.size, at == 0 or at % 103 != 0
+  require smudged.size == widths.size, smudged.size <= Size.max_items()
+  require smudged[..6 * at] == widths[..6 * at], smudged[6 * at + 6..] == widths[6 * at + 6..]
+
+  claim if decode(smudged) returns found { found == job }
+
+  legible_print_counts(widths, symbols)
+  if decode(smudged) returns found {
+    stop = widths[widths.size - 7..]
+    prove smudged[smudged.size - 7..] == stop
+    measure.legible_stop_counts(stop)
+    prove smudged.reversed()[..6] == stop.reversed()[..6]
+    prove every seen: List<Symbol> {
+      not is_scan_of(smudged.reversed(), seen) or seen.size == 0
+    } by {
+      if seen.size > 0 { prove not has_symbol_at(smudged.reversed(), 0, seen[0]) }
+    }
+
+    prove shows(smudged, found)
+    prove every seen: List<Symbol> {
+      if is_scan_of(smudged, seen) and carries(seen, found) { found == job }
+    } by {
+      prove every other in 0..symbols.size { other == at or seen[other] == symbols[other] } by {
+        if other != at {
+          prove smudged[6 * other..6 * other + 6] == widths[6 * other..6 * other + 6]
+          prove has_symbol_at(widths, other, symbols[other])
+            and has_symbol_at(smudged, other, seen[other])
+          prove measure.symbol_of(widths[6 * other..6 * other + 6]) == symbols[other]
+        }
+      }
+
+      check_catches_one_symbol(symbols, job, seen, found, at)
+    }
+  }
+}
+
+proof fn check_catches_one_symbol(
+  symbols: [Symbol],
+  job: [u8],
+  seen: [Symbol],
+  found: [u8],
+  at: Int,
+) {
+  require carries(symbols, job), carries(seen, found), seen.size == symbols.size
+  require 0 <= at < symbols.size, at == 0 or at % 103 != 0
+  require every other in 0..symbols.size { other == at or seen[other] == symbols[other] }
+
+  claim found == job
+
+  last = symbols.size - 1
+  if at < last {
+    sum_moves_by_weight(symbols[..last], seen[..last], at)
+    prove (max(at, 1) * (seen[at] - symbols[at])) % 103 == 0
+    weight_cancels(max(at, 1), seen[at] - symbols[at])
+
+    // Symbols that are 103 apart weigh the same, but just one of the two is a start.
+    sets.starts_only_first(symbols[..last], at)
+    sets.starts_only_first(seen[..last], at)
+    prove seen[at] == symbols[at]
+  }
+
+  prove seen[..last] == symbols[..last]
+}
+
+proof fn sum_moves_by_weight(symbols: [Symbol], seen: [Symbol], at: Int) {
+  require seen.size == symbols.size, 0 <= at < symbols.size
+  require every other in 0..symbols.size { other == at or seen[other] == symbols[other] }
+
+  claim weighted_sum(seen) == weighted_sum(symbols) + max(at, 1) * (seen[at] - symbols[at])
+
+  last = symbols.size - 1
+  if at < last {
+    sum_moves_by_weight(symbols[..last], seen[..last], at)
+  } else {
+    prove seen[..last] == symbols[..last]
+  }
+}
+
+// This is because 103 is prime.
+proof fn weight_cancels(weight: Int, change: Int) {
+  require weight % 103 != 0, -105 <= change <= 105, (weight * change) % 103 == 0
+
+  claim change % 103 == 0 by { cases change }
+}
