@@ -57,7 +57,7 @@ int main(void) {
 - Any list of widths gives the same job code, or the same refusal, when it's reversed.
 - `decode` returns a job code exactly when, from one end, the widths count as symbols that spell it, the right check symbol and a stop. The exceptions are an empty code, and a scan that has a start and a stop from both ends, which are always refused. A refusal gives the first reason that applies, and the first symbol that's unreadable.
 - Six widths are recognized as a symbol exactly when they meet a rule that's stated apart from the code: each two neighbors among the first five round to the pattern's modules, and the three bars together are within 1.75 modules of its bars. So no widths count as two symbols. For the stop, the last space and bar also round to 3 modules.
-- No input makes either call panic. Running out of memory still ends the process, unless the call is inside `shirtcode_TRY`.
+- No input makes either call panic or loop forever. Running out of memory still ends the process, unless the call is inside `shirtcode_TRY`.
 
 ## What's only tested
 - A scanner whose speed changes within a symbol, by one example.

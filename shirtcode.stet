@@ -54,6 +54,7 @@ export fn encode(job: [u8], label: Label) -> Barcode fails EncodeError {
   }
 
   claim if fails error { is_reason_to_refuse(error, job, label) }
+  claim terminates
 
   if label.width <= 0 or label.dot_size <= 0 { fail :bad_label }
   if job.is_empty() { fail :empty_job }
@@ -159,6 +160,7 @@ export fn decode(widths: [Int]) -> List<u8> fails ScanError {
   // It never guesses the direction.
   claim if has_start_and_stop(widths) and has_start_and_stop(widths.reversed()) { fails }
   claim if fails error { is_reason_to_reject(error, widths) }
+  claim terminates
 
   if widths.any(width => width <= 0) { fail :bad_width }
 
