@@ -60,6 +60,7 @@ int main(void) {
 - No input makes either call panic or loop forever. Running out of memory still ends the process, unless the call is inside `shirtcode_TRY`.
 
 ## What's only tested
+- Which plan is chosen where several are shortest.
 - A scanner whose speed changes within a symbol, by one example.
 - That the pattern table and the character sets are Code 128's. They were written without a copy of the standard, and are tested against the table's own regularities, a second spelling of it and two well-known codes. No real printer or scanner has been tried.
 - The calls from C, including several threads at once and a job of a million bytes, which test/hosts.sh runs.

@@ -22,6 +22,16 @@ test "one character from the other set is shifted, and a run of them is switched
   expect plan("ab\t\t\t") == [104, 65, 66, 101, 73, 73, 73]
 }
 
+test "where plans tie, it stays in its set, and otherwise prefers B, then C, then A" {
+  expect plan("a\t") == [104, 65, 98, 73]
+  expect plan("\t\ta") == [103, 73, 73, 98, 65]
+  expect plan("\t12") == [103, 73, 17, 18]
+  expect plan("\ta") == [104, 98, 73, 65]
+  expect plan("12A") == [104, 17, 18, 33]
+  expect plan("1234A") == [105, 12, 34, 100, 33]
+  expect plan("12\t") == [105, 12, 101, 73]
+}
+
 test "any ASCII text reads back" (characters: List<Ascii>) {
   text = characters.map(character => u8(character))
   expect sets.text_of(plan(text)) == text
