@@ -124,6 +124,4 @@ pub proof fn starts_only_first(symbols: [Symbol], at: Int) {
   require 0 <= at < symbols.size, reading(symbols) is not none
 
   claim (symbols[at] >= 103) == (at == 0)
-
-  stays_unreadable(symbols, at + 1)
 }

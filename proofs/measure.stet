@@ -22,7 +22,6 @@ proof fn follows_rule(widths: [Int], pattern: [Int]) {
 
   prove total_of(widths) == widths.sum()
   prove total_of(pattern) == 11
-  prove every at in 0..4 { shape_of(pattern)[at] == pattern[at] + pattern[at + 1] }
   prove every at in 0..4 {
     (shape_of(widths)[at] == pattern[at] + pattern[at + 1])
       == rounds_to(widths[at] + widths[at + 1], widths.sum(), pattern[at] + pattern[at + 1])

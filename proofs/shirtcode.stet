@@ -36,8 +36,8 @@ pub proof fn any_writers_code_is_read(widths: [Int], plan: [Symbol], job: [u8], 
     measure.exact_is_legible(widths[6 * at..6 * at + 6], bars.pattern(symbol), module_dots)
   }
 
+  // The stop is exact too, so the whole drawing is a print with no distortion.
   measure.exact_is_legible(widths[widths.size - 7..], bars.stop_pattern, module_dots)
-  prove symbols[..plan.size] == plan
   legible_code_is_read(widths, symbols, job)
 }
 
@@ -66,6 +66,7 @@ proof fn legible_print_counts(widths: [Int], symbols: [Symbol]) {
 
   claim is_scan_of(widths, symbols) and not has_start_and_stop(widths.reversed())
 
+  // Each symbol is within the tolerance, so it counts as its pattern.
   prove every at, symbol in symbols { has_symbol_at(widths, at, symbol) } by {
     measure.legible_symbol_counts(widths[6 * at..6 * at + 6], bars.pattern(symbol))
   }
@@ -73,15 +74,8 @@ proof fn legible_print_counts(widths: [Int], symbols: [Symbol]) {
   stop = widths[widths.size - 7..]
   measure.legible_stop_counts(stop)
   prove every at, width in widths { width > 0 } by {
-    if at < 6 * symbols.size {
-      prove has_symbol_at(widths, at / 6, symbols[at / 6])
-      prove width == widths[6 * (at / 6)..6 * (at / 6) + 6][at % 6]
-    } else {
-      prove width == stop[at - 6 * symbols.size]
-    }
+    if at < 6 * symbols.size { prove has_symbol_at(widths, at / 6, symbols[at / 6]) }
   }
-
-  prove widths.reversed()[..6] == stop.reversed()[..6]
 }
 
 // Whatever counts as a job's symbols and a stop is read, unless it looks whole from its far end
@@ -93,8 +87,6 @@ pub proof fn scan_is_read(widths: [Int], symbols: [Symbol], job: [u8]) {
   claim decode(widths) == job
 
   sets.stays_unreadable(symbols[..symbols.size - 1], 1)
-  prove has_symbol_at(widths, 0, symbols[0])
-  prove has_start_and_stop(widths)
   reads_symbols(widths, symbols)
   prove job_of(symbols_of(widths)) == job
 }

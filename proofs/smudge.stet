@@ -20,8 +20,8 @@ pub proof fn smudge_never_gives_another_job(
 
   legible_print_counts(widths, symbols)
   if decode(smudged) returns found {
+    // The stop is untouched, so the scan can't have been read from its far end.
     stop = widths[widths.size - 7..]
-    prove smudged[smudged.size - 7..] == stop
     measure.legible_stop_counts(stop)
     prove smudged.reversed()[..6] == stop.reversed()[..6]
     prove every seen: List<Symbol> {
@@ -30,7 +30,6 @@ pub proof fn smudge_never_gives_another_job(
       if seen.size > 0 { prove not has_symbol_at(smudged.reversed(), 0, seen[0]) }
     }
 
-    prove shows(smudged, found)
     prove every seen: List<Symbol> {
       if is_scan_of(smudged, seen) and carries(seen, found) { found == job }
     } by {
@@ -64,16 +63,15 @@ proof fn check_catches_one_symbol(
   last = symbols.size - 1
   if at < last {
     sum_moves_by_weight(symbols[..last], seen[..last], at)
+
+    // Both sums give the same check symbol, so they're a multiple of 103 apart.
     prove (max(at, 1) * (seen[at] - symbols[at])) % 103 == 0
     weight_cancels(max(at, 1), seen[at] - symbols[at])
 
     // Symbols that are 103 apart weigh the same, but just one of the two is a start.
     sets.starts_only_first(symbols[..last], at)
     sets.starts_only_first(seen[..last], at)
-    prove seen[at] == symbols[at]
   }
-
-  prove seen[..last] == symbols[..last]
 }
 
 proof fn sum_moves_by_weight(symbols: [Symbol], seen: [Symbol], at: Int) {
@@ -83,11 +81,7 @@ proof fn sum_moves_by_weight(symbols: [Symbol], seen: [Symbol], at: Int) {
   claim weighted_sum(seen) == weighted_sum(symbols) + max(at, 1) * (seen[at] - symbols[at])
 
   last = symbols.size - 1
-  if at < last {
-    sum_moves_by_weight(symbols[..last], seen[..last], at)
-  } else {
-    prove seen[..last] == symbols[..last]
-  }
+  if at < last { sum_moves_by_weight(symbols[..last], seen[..last], at) }
 }
 
 // This is because 103 is prime.

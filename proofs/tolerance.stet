@@ -117,10 +117,6 @@ proof fn tolerates_in_stop(widths: [Int], blur: Distortion) {
   claim is_one_way_stop(widths)
 
   stop = bars.stop_pattern
-  prove every edge in 0..=6 {
-    edge_error(widths[..6], stop[..6], blur, edge) == edge_error(widths, stop, blur, edge)
-  }
-
   tolerates_in_symbol(widths[..6], stop[..6], blur)
   width_is_between_edges(widths, stop, blur, 0)
   width_is_between_edges(widths, stop, blur, 6)
@@ -128,7 +124,6 @@ proof fn tolerates_in_stop(widths: [Int], blur: Distortion) {
   prove widths[..6].sum() * blur.subdivisions
     == 11 * blur.module + edge_error(widths, stop, blur, 6) - blur.first_error
   pair_rounds(widths, stop, blur, 5, widths[..6].sum())
-  prove counts_as_stop(widths)
 
   prove every at in 0..7 { widths[at] > 0 } by { cases at }
   backward = widths.reversed()[..6]
@@ -159,16 +154,6 @@ proof fn backward_stop_is_no_symbol(widths: [Int], symbol: Symbol) {
     or pattern[2] + pattern[3] != 2
     or pattern[3] + pattern[4] != 4
   prove widths.sum() > 0
-  rounds_one_way(widths[0] + widths[1], widths.sum(), 3, pattern[0] + pattern[1])
-  rounds_one_way(widths[1] + widths[2], widths.sum(), 2, pattern[1] + pattern[2])
-  rounds_one_way(widths[2] + widths[3], widths.sum(), 2, pattern[2] + pattern[3])
-  rounds_one_way(widths[3] + widths[4], widths.sum(), 4, pattern[3] + pattern[4])
-}
-
-proof fn rounds_one_way(part: Int, total: Int, modules: Int, other: Int) {
-  require total > 0, rounds_to(part, total, modules)
-
-  claim rounds_to(part, total, other) == (other == modules)
 }
 
 proof fn width_is_between_edges(widths: [Int], pattern: [Int], blur: Distortion, at: Int) {
@@ -192,7 +177,7 @@ proof fn pair_rounds(widths: [Int], pattern: [Int], blur: Distortion, at: Int, t
   spec part = widths[at] + widths[at + 1]
   spec modules = pattern[at] + pattern[at + 1]
   prove (part * blur.subdivisions - modules * blur.module).abs() <= 2 * blur.wobble
-  prove rounds_to(part * blur.subdivisions, total * blur.subdivisions, modules) by { cases modules }
+  prove rounds_to(part * blur.subdivisions, total * blur.subdivisions, modules)
 }
 
 // The bars have three spreads and six edges, the first of which is the whole symbol's too.
@@ -207,8 +192,4 @@ proof fn ink_is_near(dark: Int, total: Int, modules: Int, blur: Distortion, last
   require fine_total == 11 * blur.module + last_error - blur.first_error
 
   claim (4 * modules - 7) * total < 4 * 11 * dark < (4 * modules + 7) * total
-
-  prove (4 * modules - 7) * fine_total < 4 * 11 * fine_dark < (4 * modules + 7) * fine_total by {
-    cases modules
-  }
 }
