@@ -12,13 +12,14 @@
 4. A code is never printed without its blank margins or past the label's edge, and one that can fit is never refused.
 5. A scan gives the same answer in either direction.
 6. A scan whose check symbol is wrong never gives a job code.
-7. No job text, label or scan crashes the shop's program.
+7. No job text, label or scan crashes or hangs the shop's program.
+8. Any writer's valid code for a job is read, if its ink spread and its edges are within the limits in README.md.
+9. A smudge on one symbol never gives another job's code, unless it's on one that the check symbol gives no weight to.
 
 ## Other rules
 - The bars are as wide as the label allows, with no upper limit. For a smaller code, pass a narrower label.
 - A part of a dot at the label's edge is left unused, and an odd spare dot goes to the right margin.
 - Where plans tie, the planner stays in the set that it's in, and otherwise prefers B, then C, then A.
-- A scan needn't be of a shortest code, so labels from other writers are read too.
 - A scan is refused if it spells nothing, or has any of FNC1 to FNC4, as GS1 shipping labels do.
-- A scan is refused if it seems to have a start and a stop from both ends.
+- A scan is refused if it seems to have a start and a stop from both ends, since it could spell a different job from each.
 - Code 128's check symbol gives no weight to every 103rd symbol, so in a code that long it can't catch a misreading of that one.

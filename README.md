@@ -45,24 +45,34 @@ int main(void) {
 ```
 
 ## What's proved
-- The widths that `encode` returns decode to the same job code, from either end.
-- Another writer's code is read too, from either end, whatever sets, switches and shifts it uses to spell a job code.
-- Any such code is still read if every edge is up to an eighth of a module out, and ink has also spread or shrunk the bars by less than a third of a module. With steadier edges the spread may be more: it and twice the edges' error have to come to less than 7/12 of a module. The module needn't be a whole number of the scanner's units, and may differ from one symbol to the next.
-- If the six widths of one symbol in such a code become anything else, it's refused or gives the same job code, and never another. That leaves out every 103rd symbol after the start, to which Code 128's check gives no weight.
+Of writing:
 - No run of symbols spells the job code in fewer, whatever switches and shifts it uses.
 - Each width is its entry in the pattern table times one whole number of dots.
 - Each margin is at least 10 modules, where a module is the narrowest bar's width. The code is centered, and with its margins it covers exactly the label's whole dots.
 - The module is the widest that fits: with one more dot, the code and its margins would run off the label.
 - On a label with a positive width and dot size, an ASCII job that isn't empty is refused exactly when it wouldn't fit with modules of one dot. Any other job or label is refused. A refusal gives the first reason that applies, with the right position or number of dots.
+
+Of reading:
+- The widths that `encode` returns decode to the same job code, from either end.
+- Another writer's code is read too, from either end, whatever sets, switches and shifts it uses to spell a job code.
+- Any such code is still read if every edge is up to an eighth of a module out, and ink has also spread or shrunk the bars by less than a third of a module. With steadier edges the spread may be more: it and twice the edges' error have to come to less than 7/12 of a module. The module needn't be a whole number of the scanner's units, and may differ from one symbol to the next.
+- If the six widths of one symbol in such a code become anything else, it's refused or gives the same job code, and never another. That leaves out every 103rd symbol after the start, to which Code 128's check gives no weight.
 - Any list of widths gives the same job code, or the same refusal, when it's reversed.
 - `decode` returns a job code exactly when, from one end, the widths count as symbols that spell it, the right check symbol and a stop. The exceptions are an empty code, and a scan that has a start and a stop from both ends, which are always refused. A refusal gives the first reason that applies, and the first symbol that's unreadable.
 - Six widths are recognized as a symbol exactly when they meet a rule that's stated apart from the code: each two neighbors among the first five round to the pattern's modules, and the three bars together are within 1.75 modules of its bars. So no widths count as two symbols. For the stop, the last space and bar also round to 3 modules.
+
+Of both:
 - No input makes either call panic or loop forever. Running out of memory still ends the process, unless the call is inside `shirtcode_TRY`.
+
+## Where the proofs stop
+- They take three things as the meaning of Code 128: the pattern table, what symbols spell (`sets.reading`) with the check symbol's formula, and which widths count as a pattern (`measure.counts_as`). A mistake in those could leave every proof true.
+- A print that's worse than the limits above may be refused. If two or more of its symbols are misread, the check symbol can miss that, and the scan may give another job code.
+- They cover the Stet code, and not the generated C interface or the caller in hosts/c/.
 
 ## What's only tested
 - Which plan is chosen where several are shortest.
 - A scanner whose speed changes within a symbol, by one example.
-- That the pattern table and the character sets are Code 128's. They were written without a copy of the standard, and are tested against the table's own regularities, a second spelling of it and two well-known codes. No real printer or scanner has been tried.
+- That the pattern table, the character sets and the check symbol are Code 128's. They were written without a copy of the standard, and are tested against the table's own regularities, a second spelling of it and two well-known codes. The rule for inexact widths hasn't been compared with the standard's either. No real printer or scanner has been tried.
 - The calls from C, including several threads at once and a job of a million bytes, which test/hosts.sh runs.
 - The two examples above, which test/readme.sh builds and runs as they're written.
 
@@ -74,5 +84,6 @@ int main(void) {
 | planner.stet | Where to switch and shift |
 | bars.stet | The pattern table, and drawing |
 | measure.stet | Recognizing a symbol from measured widths |
-| proofs/ | The longer proofs |
+| proofs/ | The longer proofs. The rules about two calls are in shirtcode.stet, the limits on a print in tolerance.stet, and the rule about one bad symbol in smudge.stet |
 | hosts/c/ | The small caller, and the tests in C |
+| test/ | Scripts that run the tests in C and this page's examples |

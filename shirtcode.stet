@@ -159,6 +159,7 @@ export fn decode(widths: [Int]) -> List<u8> fails ScanError {
 
   // It never guesses the direction.
   claim if has_start_and_stop(widths) and has_start_and_stop(widths.reversed()) { fails }
+
   claim if fails error { is_reason_to_reject(error, widths) }
   claim terminates
 
@@ -217,7 +218,7 @@ spec fn has_symbol_at(widths: [Int], at: Int, symbol: Symbol) -> Bool {
     and measure.counts_as(widths[6 * at..6 * at + 6], bars.pattern(symbol))
 }
 
-// Between them there has to be room for a whole number of symbols, and at least for the check.
+// Between the two there has to be room for whole symbols, and at least for the check.
 spec fn has_start_and_stop(widths: [Int]) -> Bool {
   widths.size >= 19
     and (widths.size - 7) % 6 == 0
