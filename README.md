@@ -62,12 +62,13 @@ Of reading:
 - Six widths are recognized as a symbol exactly when they meet a rule that's stated apart from the code: each two neighbors among the first five round to the pattern's modules, and the three bars together are within 1.75 modules of its bars. So no widths count as two symbols. For the stop, the last space and bar also round to 3 modules.
 
 Of both:
-- No input makes either call panic or loop forever. Running out of memory still ends the process, unless the call is inside `shirtcode_TRY`.
+- No input makes either call panic or loop forever.
 
 ## Where the proofs stop
 - They take three things as the meaning of Code 128: the pattern table, what symbols spell (`sets.reading`) with the check symbol's formula, and which widths count as a pattern (`measure.counts_as`). A mistake in those could leave every proof true.
 - A print that's worse than the limits above may be refused. If two or more of its symbols are misread, the check symbol can miss that, and the scan may give another job code.
 - They cover the Stet code, and not the generated C interface or the caller in hosts/c/.
+- Running out of memory ends the process, unless the call is inside `shirtcode_TRY`. That's neither proved nor tested.
 
 ## What's only tested
 - Which plan is chosen where several are shortest.
