@@ -178,6 +178,22 @@ test "a symbol that's misread as any other is caught" {
   }
 }
 
+// The blot is on symbol 6, and is a module and a half wide. It joins the first bar of symbol 7, so
+// that both are misread, and the check symbol is right for TEE-7819 too.
+test "a blot at the end of a symbol doesn't give another job" {
+  var scan = encode("TEE-4081", dots(2 * 132)).widths
+  scan[41] -= 3
+  scan[42] += 3
+  expect decode(scan) fails
+}
+
+test "a smudge that splits a symbol in two doesn't give another job" {
+  widths = encode("TEE-4081", dots(2 * 132)).widths
+  scan = copy widths[..42] + widths_of("212222 312311") + copy widths[48..]
+  expect scan.sum() == widths.sum()
+  expect decode(scan) fails
+}
+
 test "in a long code, only a misreading of every 103rd symbol gets past the check" {
   var symbols = planner.plan("A".repeat(210))
   symbols.push(check_symbol(symbols))
