@@ -47,6 +47,45 @@ pub proof fn smudge_never_gives_another_job(
   }
 }
 
+// On paper, a smudge at a symbol's edge also widens the bar or the space beside it.
+pub proof fn smudge_at_an_edge_never_gives_another_job(
+  widths: [Int],
+  symbols: [Symbol],
+  job: [u8],
+  module: Int,
+  smudged: [Int],
+  at: Int,
+) {
+  require is_legible_print(widths, symbols), is_sharp_print(widths, symbols, module)
+  require carries(symbols, job), 0 <= at < symbols.size, at == 0 or at % 103 != 0
+  require is_smudge_within(at, widths, smudged), smudged.size <= Size.max_items()
+
+  claim if decode(smudged) returns found { found == job }
+}
+
+// Whether no edge is out, and the scanner's speed is steady. Ink may still have spread.
+spec fn is_sharp_print(widths: [Int], symbols: [Symbol], module: Int) -> Bool {
+  widths.size >= 6 * symbols.size and every at, symbol in symbols {
+    measure.is_sharp(widths[6 * at..6 * at + 6], bars.pattern(symbol), module)
+  }
+}
+
+// Whether just the paper under one symbol has changed, and still has three bars of its own. What
+// has turned white at its beginning joins the space before it, and what has turned black at its end
+// joins the bar after it.
+spec fn is_smudge_within(at: Int, widths: [Int], smudged: [Int]) -> Bool {
+  from = 6 * at
+  to = from + 6
+  if not (0 <= from and to < widths.size and smudged.size == widths.size) { return false }
+
+  before = if at == 0 { 0 } else { smudged[from - 1] - widths[from - 1] }
+  after = smudged[to] - widths[to]
+  before >= 0
+    and after >= 0
+    and before + smudged[from..to].sum() + after <= widths[from..to].sum()
+    and every other, width in widths { from - 1 <= other <= to or smudged[other] == width }
+}
+
 proof fn check_catches_one_symbol(
   symbols: [Symbol],
   job: [u8],

@@ -43,6 +43,13 @@ pub spec fn edge_error(widths: [Int], pattern: [Int], blur: Distortion, edge: In
   measured - printed
 }
 
+// Whether no edge is out. Spread doesn't matter, since it cancels out of any two neighbors.
+pub spec fn is_sharp(widths: [Int], pattern: [Int], module: Int) -> Bool {
+  widths.size == 6 and pattern.size == 6 and every at in 0..5 {
+    widths[at] + widths[at + 1] == (pattern[at] + pattern[at + 1]) * module
+  }
+}
+
 pub proof fn exact_is_legible(widths: [Int], pattern: [Int], module_dots: Int) {
   require module_dots > 0, bars.is_scaled(widths, pattern, module_dots)
 
