@@ -3,6 +3,7 @@
 ## Open questions about the spec
 - **What is "dot size"?** It's taken to be the width of one printer dot, in the same unit as the label's width. The library then chooses how many dots the narrowest bar gets.
 - **Is there a narrowest bar that the shop's scanner can read?** The spec gives none, so a code is accepted down to one dot for its narrowest bar, which is only 0.04 mm at 600 dpi. The result's `module_dots` lets the caller hold out for more.
+- **How quickly can the scanner's speed change?** A scan is refused if one symbol is an eighth wider than the next, since a blot between them could otherwise give another job. A hand wand that speeds up or slows down that much within one symbol's width has to scan again. A looser limit would read those, and let some blots through.
 - **Can a job code go beyond ASCII?** It's taken that it can't. Code 128's FNC4 could carry Latin-1, but the spec names only set switches and shifts, and scanners disagree about FNC4.
 
 ## Rules that must always hold
@@ -13,8 +14,8 @@
 5. A scan gives the same answer in either direction.
 6. A scan whose check symbol is wrong never gives a job code.
 7. No job text, label or scan crashes or hangs the shop's program.
-8. Any writer's valid code for a job is read, if its ink spread and its edges are within the limits in README.md.
-9. A smudge on one symbol never gives another job's code, unless it's on one that the check symbol gives no weight to.
+8. Any writer's valid code for a job is read, if its ink spread, its edges and the scanner's speed are within the limits in README.md.
+9. On a print that's otherwise clean, a smudge on one symbol never gives another job's code, even if it joins a neighbor, unless it's on one that the check symbol gives no weight to.
 
 ## Other rules
 - The bars are as wide as the label allows, with no upper limit. For a smaller code, pass a narrower label.

@@ -2,7 +2,7 @@
 //
 // Ink that spreads widens each bar by as much as it narrows the space beside it, so a symbol is
 // known by the widths of each bar and space together. Those are measured against the symbol's own
-// width, so the unit doesn't matter, and the scanner's speed may change along the way.
+// width, so the unit doesn't matter, and the scanner's speed may change gradually.
 
 part proofs/measure, proofs/tolerance
 
@@ -45,6 +45,11 @@ pub spec fn rounds_to(part: Int, total: Int, modules: Int) -> Bool {
   (2 * modules - 1) * total <= 2 * 11 * part < (2 * modules + 1) * total
 }
 
+// Whether each of two symbols is less than an eighth wider than the other.
+pub spec fn are_even(first: [Int], second: [Int]) -> Bool {
+  8 * first.sum() < 9 * second.sum() and 8 * second.sum() < 9 * first.sum()
+}
+
 // Returns the symbol that three bars and three spaces stand for.
 pub fn symbol_of(widths: [Int]) -> Symbol? {
   proved require are_widths(widths, 6)
@@ -70,6 +75,19 @@ pub fn is_stop(widths: [Int]) -> Bool {
   shape_of(widths[..6]) == shape_of(stop[..6])
     and has_ink_of(widths[..6], stop[..6])
     and has_last_bar(widths)
+}
+
+// A smudge that moves the edge between two symbols can have both misread, and the check symbol only
+// catches one for certain. The second is at risk once the edge has moved by 11/17 of a module,
+// which makes it an eighth wider than the first.
+pub fn is_sudden_change(first: [Int], second: [Int]) -> Bool {
+  proved require first.size == 6, second.size == 6
+
+  claim result == not are_even(first, second)
+
+  before = total_of(first)
+  after = total_of(second)
+  8 * max(before, after) >= 9 * min(before, after)
 }
 
 // The stop's last space and bar round to 3 modules.

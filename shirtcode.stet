@@ -149,12 +149,15 @@ pub type ScanError =
   // The code was read, but it's empty, or has a function symbol (as GS1 labels do) or a symbol
   // that's out of place.
   | not_a_job
+  // A symbol is wider than the one beside it by an eighth or more, so both may have been misread.
+  // The label is smudged, or the scanner's speed changed too quickly.
+  | uneven_symbols
 
 // Returns the job code in a scan, which may have been made in either direction. The widths are
 // those of each bar and space, from the first bar to the last, in any one unit.
 export fn decode(widths: [Int]) -> List<u8> fails ScanError {
   // A job is never empty, and comes only from symbols that spell it, then the right check symbol
-  // and a stop.
+  // and a stop, all of even widths.
   claim if succeeds { shows(widths, result) or shows(widths.reversed(), result) }
 
   // It never guesses the direction.
@@ -169,11 +172,24 @@ export fn decode(widths: [Int]) -> List<u8> fails ScanError {
   backward = widths.reversed()
   is_forward = is_framed(widths)
   if is_forward == is_framed(backward) { fail :no_code }
-  job_of(symbols_of(if is_forward { widths } else { backward[..] }))
+
+  scan = if is_forward { widths } else { backward[..] }
+  job = job_of(symbols_of(scan))
+  if has_sudden_change(scan) { fail :uneven_symbols }
+  job
 }
 
 spec fn shows(widths: [Int], job: [u8]) -> Bool {
-  any symbols: List<Symbol> { is_scan_of(widths, symbols) and carries(symbols, job) }
+  is_even(widths)
+    and any symbols: List<Symbol> { is_scan_of(widths, symbols) and carries(symbols, job) }
+}
+
+// Whether each symbol is less than an eighth wider than those beside it. The stop counts as one,
+// without its last bar.
+spec fn is_even(widths: [Int]) -> Bool {
+  every at in 1..widths.size / 6 {
+    measure.are_even(widths[6 * at - 6..6 * at], widths[6 * at..6 * at + 6])
+  }
 }
 
 // Whether the error is true of the scan, and none that's listed before it is.
@@ -184,6 +200,12 @@ spec fn is_reason_to_reject(error: ScanError, widths: [Int]) -> Bool {
   if is_forward == has_start_and_stop(widths.reversed()) { return error is :no_code }
 
   scan = if is_forward { widths } else { widths.reversed() }
+  if error is :uneven_symbols {
+    return not is_even(scan) and any symbols: List<Symbol> {
+      is_scan_of(scan, symbols) and any job: List<u8> { carries(symbols, job) }
+    }
+  }
+
   is_first_unreadable(error, scan)
     or any symbols: List<Symbol> { is_scan_of(scan, symbols) and is_fault_of(error, symbols) }
 }
@@ -273,6 +295,18 @@ fn job_of(symbols: [Symbol]) -> List<u8> fails ScanError {
   job = sets.text_of(checked) else fail :not_a_job
   if job.is_empty() { fail :not_a_job }
   job
+}
+
+fn has_sudden_change(widths: [Int]) -> Bool {
+  claim result == not is_even(widths)
+
+  for at in 1..widths.size / 6 {
+    if measure.is_sudden_change(widths[6 * at - 6..6 * at], widths[6 * at..6 * at + 6]) {
+      return true
+    }
+  }
+
+  false
 }
 
 // Each symbol is weighted by its position, except that the start counts once.

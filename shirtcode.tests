@@ -184,14 +184,26 @@ test "a blot at the end of a symbol doesn't give another job" {
   var scan = encode("TEE-4081", dots(2 * 132)).widths
   scan[41] -= 3
   scan[42] += 3
-  expect decode(scan) fails
+  expect is_refused_both_ways(scan, :uneven_symbols)
 }
 
 test "a smudge that splits a symbol in two doesn't give another job" {
   widths = encode("TEE-4081", dots(2 * 132)).widths
   scan = copy widths[..42] + widths_of("212222 312311") + copy widths[48..]
   expect scan.sum() == widths.sum()
-  expect decode(scan) fails
+  expect is_refused_both_ways(scan, :uneven_symbols)
+}
+
+test "a symbol may be up to just under an eighth wider than the one beside it" {
+  exact = encode("TEE-4081", dots(132)).widths
+  change_at = 6 * each(1..=9)
+  (before, after) = each((800, 899), (899, 800), (800, 900), (900, 800))
+  scan = List.filled_by(exact.size, at => exact[at] * if at < change_at { before } else { after })
+  if max(before, after) < 900 {
+    expect decode(scan) == "TEE-4081".bytes and decode(scan.reversed()) == "TEE-4081".bytes
+  } else {
+    expect is_refused_both_ways(scan, :uneven_symbols)
+  }
 }
 
 test "in a long code, only a misreading of every 103rd symbol gets past the check" {
@@ -221,8 +233,8 @@ fn between(head: [Int], tail: [Int]) -> List<Int> {
 
 test "a scan with a start and a stop from both ends is refused" {
   // With the bar after it, this counts both as start C and as a stop that's read backward.
-  blurred_head = [16, 8, 8, 14, 26, 24]
-  blurred_tail = [20, 24, 26, 14, 8, 8, 16]
+  blurred_head = [17, 8, 8, 15, 27, 25]
+  blurred_tail = [21, 25, 27, 15, 8, 8, 17]
 
   expect decode(between(blurred_head, [20, 30, 30, 10, 10, 10, 20])) == "19".bytes
   expect decode(between([20, 10, 10, 20, 30, 20], blurred_tail)) == "19".bytes

@@ -38,7 +38,25 @@ pub proof fn any_writers_code_is_read(widths: [Int], plan: [Symbol], job: [u8], 
 
   // The stop is exact too, so the whole drawing is a print with no distortion.
   measure.exact_is_legible(widths[widths.size - 7..], bars.stop_pattern, module_dots)
+  drawing_is_even(widths, symbols, module_dots)
   legible_code_is_read(widths, symbols, job)
+}
+
+proof fn drawing_is_even(widths: [Int], symbols: [Symbol], module_dots: Int) {
+  require module_dots > 0, bars.is_drawing(widths, symbols, module_dots)
+
+  claim is_even(widths)
+
+  prove every at in 1..=symbols.size {
+    measure.are_even(widths[6 * at - 6..6 * at], widths[6 * at..6 * at + 6])
+  } by {
+    measure.sharp_total(widths[6 * at - 6..6 * at], bars.pattern(symbols[at - 1]), module_dots)
+    if at < symbols.size {
+      measure.sharp_total(widths[6 * at..6 * at + 6], bars.pattern(symbols[at]), module_dots)
+    } else {
+      measure.sharp_total(widths[6 * at..6 * at + 6], bars.stop_pattern[..6], module_dots)
+    }
+  }
 }
 
 // Each symbol may have a distortion of its own, so the scanner's speed may change between them.
@@ -50,9 +68,59 @@ spec fn is_legible_print(widths: [Int], symbols: [Symbol]) -> Bool {
     }
 }
 
-// A valid code is read in spite of ink spread and shaky edges, within `measure.is_tolerable`.
+// A valid code is read in spite of ink spread and shaky edges, within `measure.is_tolerable`, if
+// the scanner's speed changes no faster than `measure.is_gradual` allows.
+pub proof fn steady_code_is_read(
+  widths: [Int],
+  symbols: [Symbol],
+  job: [u8],
+  blurs: [measure.Distortion],
+) {
+  require widths.size <= Size.max_items(), is_steady_print(widths, symbols, blurs)
+  require carries(symbols, job)
+
+  claim decode(widths) == job and decode(widths.reversed()) == job
+
+  prove every at in 0..=symbols.size {
+    measure.is_total_near(widths[6 * at..6 * at + 6].sum(), blurs[at])
+  } by {
+    if at < symbols.size {
+      measure.total_is_near(widths[6 * at..6 * at + 6], bars.pattern(symbols[at]), blurs[at])
+    } else {
+      measure.total_is_near(widths[widths.size - 7..], bars.stop_pattern, blurs[at])
+    }
+  }
+
+  prove every at in 1..=symbols.size {
+    measure.are_even(widths[6 * at - 6..6 * at], widths[6 * at..6 * at + 6])
+  } by {
+    measure.gradual_is_even(
+      widths[6 * at - 6..6 * at],
+      widths[6 * at..6 * at + 6],
+      blurs[at - 1],
+      blurs[at],
+    )
+  }
+
+  legible_code_is_read(widths, symbols, job)
+}
+
+// There's a distortion for each symbol, and a last one for the stop.
+spec fn is_steady_print(widths: [Int], symbols: [Symbol], blurs: [measure.Distortion]) -> Bool {
+  widths.size == 6 * symbols.size + 7
+    and blurs.size == symbols.size + 1
+    and (every blur in blurs { measure.is_tolerable(blur) })
+    and (every at in 1..blurs.size { measure.is_gradual(blurs[at - 1], blurs[at]) })
+    and measure.is_distorted(widths[widths.size - 7..], bars.stop_pattern, blurs[symbols.size])
+    and every at, symbol in symbols {
+      measure.is_distorted(widths[6 * at..6 * at + 6], bars.pattern(symbol), blurs[at])
+    }
+}
+
+// The speed may change faster than that, as long as the symbols come out even.
 pub proof fn legible_code_is_read(widths: [Int], symbols: [Symbol], job: [u8]) {
   require widths.size <= Size.max_items(), is_legible_print(widths, symbols), carries(symbols, job)
+  require is_even(widths)
 
   claim decode(widths) == job and decode(widths.reversed()) == job
 
@@ -78,11 +146,11 @@ proof fn legible_print_counts(widths: [Int], symbols: [Symbol]) {
   }
 }
 
-// Whatever counts as a job's symbols and a stop is read, unless it looks whole from its far end
-// too.
+// Whatever counts as a job's symbols and a stop is read, unless it's uneven or looks whole from its
+// far end too.
 pub proof fn scan_is_read(widths: [Int], symbols: [Symbol], job: [u8]) {
   require widths.size <= Size.max_items(), is_scan_of(widths, symbols), carries(symbols, job)
-  require not has_start_and_stop(widths.reversed())
+  require is_even(widths), not has_start_and_stop(widths.reversed())
 
   claim decode(widths) == job
 

@@ -20,25 +20,13 @@ pub proof fn smudge_never_gives_another_job(
 
   legible_print_counts(widths, symbols)
   if decode(smudged) returns found {
-    // The stop is untouched, so the scan can't have been read from its far end.
-    stop = widths[widths.size - 7..]
-    measure.legible_stop_counts(stop)
-    prove smudged.reversed()[..6] == stop.reversed()[..6]
-    prove every seen: List<Symbol> {
-      not is_scan_of(smudged.reversed(), seen) or seen.size == 0
-    } by {
-      if seen.size > 0 { prove not has_symbol_at(smudged.reversed(), 0, seen[0]) }
-    }
-
+    stop_keeps_direction(widths, smudged, found)
     prove every seen: List<Symbol> {
       if is_scan_of(smudged, seen) and carries(seen, found) { found == job }
     } by {
       prove every other in 0..symbols.size { other == at or seen[other] == symbols[other] } by {
         if other != at {
-          prove smudged[6 * other..6 * other + 6] == widths[6 * other..6 * other + 6]
-          prove has_symbol_at(widths, other, symbols[other])
-            and has_symbol_at(smudged, other, seen[other])
-          prove measure.symbol_of(widths[6 * other..6 * other + 6]) == symbols[other]
+          untouched_symbol_is_kept(widths, symbols, smudged, seen, other)
         }
       }
 
@@ -61,6 +49,24 @@ pub proof fn smudge_at_an_edge_never_gives_another_job(
   require is_smudge_within(at, widths, smudged), smudged.size <= Size.max_items()
 
   claim if decode(smudged) returns found { found == job }
+
+  legible_print_counts(widths, symbols)
+  if decode(smudged) returns found {
+    stop_keeps_direction(widths, smudged, found)
+    prove every seen: List<Symbol> {
+      if is_scan_of(smudged, seen) and carries(seen, found) and is_even(smudged) { found == job }
+    } by {
+      prove every other in 0..symbols.size { other == at or seen[other] == symbols[other] } by {
+        if other == at - 1 or other == at + 1 {
+          neighbor_is_kept(widths, symbols, module, smudged, seen, at, other)
+        } else if other != at {
+          untouched_symbol_is_kept(widths, symbols, smudged, seen, other)
+        }
+      }
+
+      check_catches_one_symbol(symbols, job, seen, found, at)
+    }
+  }
 }
 
 // Whether no edge is out, and the scanner's speed is steady. Ink may still have spread.
@@ -84,6 +90,69 @@ spec fn is_smudge_within(at: Int, widths: [Int], smudged: [Int]) -> Bool {
     and after >= 0
     and before + smudged[from..to].sum() + after <= widths[from..to].sum()
     and every other, width in widths { from - 1 <= other <= to or smudged[other] == width }
+}
+
+// The stop's last six widths are untouched, so the scan can't be read from its far end.
+proof fn stop_keeps_direction(widths: [Int], smudged: [Int], found: [u8]) {
+  require widths.size >= 7, measure.is_legible(widths[widths.size - 7..], bars.stop_pattern)
+  require smudged.size == widths.size, smudged[widths.size - 6..] == widths[widths.size - 6..]
+
+  claim not shows(smudged.reversed(), found)
+
+  stop = widths[widths.size - 7..]
+  measure.legible_stop_counts(stop)
+  prove smudged.reversed()[..6] == stop.reversed()[..6]
+  prove every seen: List<Symbol> { not is_scan_of(smudged.reversed(), seen) or seen.size == 0 } by {
+    if seen.size > 0 { prove not has_symbol_at(smudged.reversed(), 0, seen[0]) }
+  }
+}
+
+proof fn untouched_symbol_is_kept(
+  widths: [Int],
+  symbols: [Symbol],
+  smudged: [Int],
+  seen: [Symbol],
+  at: Int,
+) {
+  require is_scan_of(widths, symbols), is_scan_of(smudged, seen), smudged.size == widths.size
+  require 0 <= at < symbols.size, smudged[6 * at..6 * at + 6] == widths[6 * at..6 * at + 6]
+  require smudged.size <= Size.max_items()
+
+  claim seen[at] == symbols[at]
+
+  prove has_symbol_at(widths, at, symbols[at]) and has_symbol_at(smudged, at, seen[at])
+  prove measure.symbol_of(widths[6 * at..6 * at + 6]) == symbols[at]
+}
+
+// What the neighbor gains, the smudged symbol loses, so if they're still even it's too little to
+// matter.
+proof fn neighbor_is_kept(
+  widths: [Int],
+  symbols: [Symbol],
+  module: Int,
+  smudged: [Int],
+  seen: [Symbol],
+  at: Int,
+  other: Int,
+) {
+  require is_sharp_print(widths, symbols, module), is_smudge_within(at, widths, smudged)
+  require is_scan_of(smudged, seen), seen.size == symbols.size, is_even(smudged)
+  require 0 <= at < symbols.size, 0 <= other < symbols.size, other == at - 1 or other == at + 1
+
+  claim seen[other] == symbols[other]
+
+  printed = widths[6 * other..6 * other + 6]
+  neighbor = smudged[6 * other..6 * other + 6]
+  spec edge = if other < at { 6 * at - 1 } else { 6 * at + 6 }
+  spec gain = smudged[edge] - widths[edge]
+  measure.sharp_total(widths[6 * at..6 * at + 6], bars.pattern(symbols[at]), module)
+  measure.sharp_total(printed, bars.pattern(symbols[other]), module)
+  prove measure.has_gained(printed, neighbor, gain)
+  prove neighbor.sum() == 11 * module + gain
+  prove smudged[6 * at..6 * at + 6].sum() <= 11 * module - gain
+  prove measure.are_even(neighbor, smudged[6 * at..6 * at + 6]) by { cases other < at }
+  prove has_symbol_at(smudged, other, seen[other])
+  measure.small_gain_keeps_symbol(printed, symbols[other], module, neighbor, seen[other], gain)
 }
 
 proof fn check_catches_one_symbol(

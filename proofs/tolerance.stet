@@ -28,6 +28,12 @@ pub spec fn is_tolerable(blur: Distortion) -> Bool {
     and 12 * (blur.spread.abs() + 2 * blur.wobble) < 7 * blur.module
 }
 
+// From one symbol to the next, the module may change by a fourteenth.
+pub spec fn is_gradual(before: Distortion, after: Distortion) -> Bool {
+  before.subdivisions == after.subdivisions
+    and 14 * max(before.module, after.module) <= 15 * min(before.module, after.module)
+}
+
 pub spec fn is_distorted(widths: [Int], pattern: [Int], blur: Distortion) -> Bool {
   widths.size == pattern.size and every edge in 0..=widths.size {
     edge_error(widths, pattern, blur, edge).abs() <= blur.wobble
@@ -61,6 +67,98 @@ pub proof fn exact_is_legible(widths: [Int], pattern: [Int], module_dots: Int) {
   }
 
   prove is_tolerable(exact) and is_distorted(widths, pattern, exact)
+}
+
+// Spread cancels out of a whole symbol, which leaves its first and last edges.
+pub spec fn is_total_near(total: Int, blur: Distortion) -> Bool {
+  (total * blur.subdivisions - 11 * blur.module).abs() <= 2 * blur.wobble
+}
+
+pub proof fn total_is_near(widths: [Int], pattern: [Int], blur: Distortion) {
+  require pattern.size >= 6, pattern[..6].sum() == 11, is_distorted(widths, pattern, blur)
+
+  claim is_total_near(widths[..6].sum(), blur)
+
+  prove edge_error(widths, pattern, blur, 0) == blur.first_error
+  prove widths[..6].sum() * blur.subdivisions
+    == 11 * blur.module + edge_error(widths, pattern, blur, 6) - blur.first_error
+}
+
+pub proof fn gradual_is_even(first: [Int], second: [Int], before: Distortion, after: Distortion) {
+  require is_tolerable(before), is_tolerable(after), is_gradual(before, after)
+  require is_total_near(first.sum(), before), is_total_near(second.sum(), after)
+
+  claim are_even(first, second)
+}
+
+// Whether a symbol is as it was, but that its first bar or its last space has taken `gain` from the
+// symbol beside it.
+pub spec fn has_gained(widths: [Int], smudged: [Int], gain: Int) -> Bool {
+  widths.size == 6
+    and smudged.size == 6
+    and (every at in 1..5 { smudged[at] == widths[at] })
+    and smudged[0] >= widths[0]
+    and smudged[5] >= widths[5]
+    and smudged[0] + smudged[5] == widths[0] + widths[5] + gain
+}
+
+// Up to 11/17 of a module, every two neighbors still round to what they did.
+pub proof fn small_gain_keeps_symbol(
+  widths: [Int],
+  symbol: Symbol,
+  module: Int,
+  smudged: [Int],
+  seen: Symbol,
+  gain: Int,
+) {
+  require is_sharp(widths, bars.pattern(symbol), module), has_gained(widths, smudged, gain)
+  require 17 * gain < 11 * module, counts_as(smudged, bars.pattern(seen))
+
+  claim seen == symbol
+
+  pattern = bars.pattern(symbol)
+  other = bars.pattern(seen)
+  sharp_total(widths, pattern, module)
+  prove smudged.sum() == 11 * module + gain
+  prove every at in 0..4 { other[at] + other[at + 1] == pattern[at] + pattern[at + 1] } by {
+    gained_pair_rounds(
+      smudged[at] + smudged[at + 1],
+      pattern[at] + pattern[at + 1],
+      other[at] + other[at + 1],
+      module,
+      gain,
+    )
+  }
+
+  prove shape_of(other) == shape_of(pattern)
+  shape_is_its_own(symbol)
+  shape_is_its_own(seen)
+}
+
+pub proof fn sharp_total(widths: [Int], pattern: [Int], module: Int) {
+  require bars.is_pattern(pattern), is_sharp(widths, pattern, module)
+
+  claim widths.sum() == 11 * module
+
+  sum_of_six(widths)
+  sum_of_six(pattern)
+  prove widths[0] + widths[1] == (pattern[0] + pattern[1]) * module
+  prove widths[2] + widths[3] == (pattern[2] + pattern[3]) * module
+  prove widths[4] + widths[5] == (pattern[4] + pattern[5]) * module
+}
+
+proof fn sum_of_six(widths: [Int]) {
+  require widths.size == 6
+
+  claim widths.sum() == widths[0] + widths[1] + widths[2] + widths[3] + widths[4] + widths[5]
+}
+
+proof fn gained_pair_rounds(part: Int, modules: Int, seen: Int, module: Int, gain: Int) {
+  require 2 <= modules <= 8, 2 <= seen <= 8, 0 <= 17 * gain < 11 * module
+  require modules * module <= part <= modules * module + gain
+  require rounds_to(part, 11 * module + gain, seen)
+
+  claim seen == modules by { cases modules }
 }
 
 pub proof fn legible_symbol_counts(widths: [Int], pattern: [Int]) {

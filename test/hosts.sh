@@ -36,6 +36,8 @@ expect 0 TEE-20270106-xl scan "$(printf '%s\n' $widths | tac)"
 expect 0 42 scan "22 8 12 18 33 17 12 8 21 9 32 28 11 29 22 9 31 8 22 28 31 9 12 8 22"
 expect 1 "the check symbol is wrong" scan "2 1 1 2 3 2 1 1 2 1 3 3 1 1 2 1 3 3 2 3 3 1 1 1 2"
 expect 1 "symbol 2 is unreadable" scan "2 1 1 2 3 2 1 1 1 1 1 9 1 1 2 1 3 3 2 3 3 1 1 1 2"
+expect 1 "the label is smudged, or was scanned at an uneven speed" \
+  scan "$(dist/label print TEE-4081 264 1 | awk 'NR == 2 { $42 -= 3; $43 += 3; print }')"
 expect 1 "the scan isn't of a whole code" scan ""
 expect 1 "every width has to be positive" scan "2 0 1"
 expect 2 "'x' isn't a whole number that fits in 64 bits" scan "2 x 1"

@@ -55,6 +55,9 @@ static void report_scan_error(shirtcode_ScanError error) {
     case shirtcode_ScanError_not_a_job:
       fputs("the code isn't a job code\n", stderr);
       break;
+    case shirtcode_ScanError_uneven_symbols:
+      fputs("the label is smudged, or was scanned at an uneven speed\n", stderr);
+      break;
   }
 }
 
