@@ -71,6 +71,19 @@ static void test_bad_input_is_refused_without_stopping(void) {
   }
 }
 
+// A whole file might be passed as the job by mistake. The heap's limit stands for a small machine.
+static void test_long_job_is_refused_in_little_memory(void) {
+  static uint8_t job[1000000];
+  memset(job, 'A', sizeof job);
+  shirtcode_Label label = {.width = 50000, .dot_size = 125};
+  shirtcode_Heap heap = {.limit = 1000000};
+  static shirtcode_BarcodeOrEncodeError made;
+  EXPECT(shirtcode_TRY(&heap, made = shirtcode_encode((shirtcode_Bytes){job, sizeof job}, &label)) ==
+         shirtcode_RETURNED);
+  EXPECT(made.kind == shirtcode_BarcodeOrEncodeError_failed);
+  EXPECT(made.failed.kind == shirtcode_EncodeError_too_wide && made.failed.too_wide == 11000055);
+}
+
 static void *run_station(void *name) {
   for (int number = 0; number < 2000; number++) {
     char job[32];
@@ -93,5 +106,6 @@ int main(void) {
   test_job_of_size(128);
   test_job_of_size(1000000);
   test_bad_input_is_refused_without_stopping();
+  test_long_job_is_refused_in_little_memory();
   test_stations_work_at_once();
 }
