@@ -5,6 +5,8 @@ must not panic
 
 part proofs/shirtcode, proofs/smudge
 
+import cost
+
 import ./bars
 import ./measure
 import ./planner
@@ -54,6 +56,9 @@ export fn encode(job: [u8], label: Label) -> Barcode fails EncodeError {
   }
 
   claim if fails error { is_reason_to_refuse(error, job, label) }
+
+  // A refusal takes no memory, however long the job is.
+  claim if fails { cost.memory() == 0 }
   claim terminates
 
   if label.width <= 0 or label.dot_size <= 0 { fail :bad_label }
