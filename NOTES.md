@@ -13,7 +13,7 @@
 4. A code is never printed without its blank margins or past the label's edge, and one that can fit is never refused.
 5. A scan gives the same answer in either direction.
 6. A scan whose check symbol is wrong never gives a job code.
-7. No job text, label or scan crashes or hangs the shop's program.
+7. No job text, label or scan crashes or hangs the shop's program, as long as there's memory for a code that fits the label, or for a copy of the scan.
 8. Any writer's valid code for a job is read, if its ink spread, its edges and the scanner's speed are within the limits in README.md.
 9. On a print that's otherwise clean, a smudge on one symbol never gives another job's code, even if it joins a neighbor, unless it's on one that the check symbol gives no weight to.
 

@@ -51,6 +51,7 @@ Of writing:
 - Each margin is at least 10 modules, where a module is the narrowest bar's width. The code is centered, and with its margins it covers exactly the label's whole dots.
 - The module is the widest that fits: with one more dot, the code and its margins would run off the label.
 - On a label with a positive width and dot size, an ASCII job that isn't empty is refused exactly when it wouldn't fit with modules of one dot. Any other job or label is refused. A refusal gives the first reason that applies, with the right position or number of dots.
+- A refusal takes no memory, however long the job is.
 
 Of reading:
 - The widths that `encode` returns decode to the same job code, from either end.

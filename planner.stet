@@ -26,6 +26,7 @@ pub fn plan(text: [u8]) -> List<Symbol> {
 
   claim spells(result, text)
   claim is_shortest(result, text)
+  claim result.size == fewest_symbols(text)
 
   costs = costs_without_switching(text)
   spec fewest = 1 + costs[0].least()
@@ -61,6 +62,30 @@ pub fn plan(text: [u8]) -> List<Symbol> {
   symbols
 }
 
+// Returns how many symbols `plan` would, without using any memory.
+pub fn fewest_symbols(text: [u8]) -> Int {
+  require text.all(byte => byte < 128)
+
+  claim 1 <= result <= 2 * text.size + 1
+  claim every costs: List<Costs> {
+    if are_costs_from(text, costs, 0) { result == 1 + lowest(costs[0]) }
+  }
+
+  var ahead = [Costs { a: 0, b: 0, c: 0 }; 2]
+  for at in reverse 0..text.size {
+    invariant is_in_range(ahead[0], text.size - at) and is_in_range(ahead[1], text.size - at)
+    invariant every costs: List<Costs> {
+      if are_costs_from(text, costs, 0) {
+        ahead[0] == costs[at] and (at == text.size or ahead[1] == costs[at + 1])
+      }
+    }
+
+    ahead = [costs_at(text, at, ahead), ahead[0]]
+  }
+
+  1 + ahead[0].least()
+}
+
 // For each position, and for the end, returns the fewest symbols that spell the rest of the text
 // from each set, if the first of them isn't a switch.
 fn costs_without_switching(text: [u8]) -> List<Costs> {
@@ -72,21 +97,22 @@ fn costs_without_switching(text: [u8]) -> List<Costs> {
   for at in reverse 0..text.size {
     invariant are_costs_from(text, costs, at)
 
-    costs[at] = costs_at(text, at, costs)
+    costs[at] = costs_at(text, at, costs[at + 1..])
   }
 
   costs
 }
 
 // Works out one position's costs from those of the two after it.
-fn costs_at(text: [u8], at: Size, costs: [Costs]) -> Costs {
-  proved require at < text.size, are_costs_from(text, costs, at + 1)
+fn costs_at(text: [u8], at: Size, ahead: [Costs]) -> Costs {
+  proved require at < text.size, ahead.size >= min(2, text.size - at)
+  proved require every costs in ahead.first_items(2) { is_in_range(costs, text.size - at - 1) }
 
-  a = character_cost(:a, text[at]) + costs[at + 1].with_switching(:a)
-  b = character_cost(:b, text[at]) + costs[at + 1].with_switching(:b)
+  a = character_cost(:a, text[at]) + ahead[0].with_switching(:a)
+  b = character_cost(:b, text[at]) + ahead[0].with_switching(:b)
 
   // Set C can only go on with two digits. Otherwise it's priced so that a switch always beats it.
-  c = if has_pair_at(text, at) { 1 + costs[at + 2].with_switching(:c) } else { min(a, b) + 2 }
+  c = if has_pair_at(text, at) { 1 + ahead[1].with_switching(:c) } else { min(a, b) + 2 }
   Costs { a, b, c }
 }
 

@@ -83,4 +83,5 @@ type RunSize = Int where 1 <= it <= 7
 test "longer runs are as short as a search can find" (runs: List<(Kind, RunSize)>) {
   text = runs.flat_map(((kind, size)) => List.filled(size, kinds[kind]))
   expect plan(text).size == fewest_by_search(text)
+  expect fewest_symbols(text) == fewest_by_search(text)
 }

@@ -46,11 +46,13 @@ export fn encode(job: [u8], label: Label) -> Barcode fails EncodeError {
   claim if succeeds { fills(result, label.width / label.dot_size) }
 
   // With one more dot to a module, the code and its margins would run off the label.
-  claim if succeeds { not fits(planner.plan(job), result.module_dots + 1, label) }
+  claim if succeeds {
+    not fits(planner.plan(job).size, result.module_dots + 1, label)
+  }
 
   // An ASCII job is refused only if it's empty, or wouldn't fit even with modules of one dot.
   claim if label.width > 0 and label.dot_size > 0 and job.size > 0 and job.all(byte => byte < 128) {
-    succeeds == fits(planner.plan(job), 1, label)
+    succeeds == fits(planner.fewest_symbols(job), 1, label)
   } else {
     fails
   }
@@ -65,9 +67,14 @@ export fn encode(job: [u8], label: Label) -> Barcode fails EncodeError {
   if job.is_empty() { fail :empty_job }
   if job.find_where(byte => byte >= 128) is some(at) { fail :not_ascii(at) }
 
+  // A plan takes memory for each byte of the job, so one is only made if it will fit.
+  label_dots = label.width / label.dot_size
+  needed_modules = modules_needed(planner.fewest_symbols(job) + 1)
+  if label_dots < needed_modules { fail :too_wide(needed_modules) }
+
   var symbols = planner.plan(job)
   symbols.push(check_symbol(symbols))
-  fit(symbols, label.width / label.dot_size)
+  fit(symbols, label_dots)
 }
 
 // Whether the error is true of the job and the label, and none that's listed before it is.
@@ -80,7 +87,7 @@ spec fn is_reason_to_refuse(error: EncodeError, job: [u8], label: Label) -> Bool
     :too_wide(dots) => is_label
       and job.size > 0
       and job.all(byte => byte < 128)
-      and dots == dots_needed(planner.plan(job).size + 1)
+      and dots == dots_needed(planner.fewest_symbols(job) + 1)
   }
 }
 
@@ -99,9 +106,9 @@ spec fn fills(code: Barcode, label_dots: Int) -> Bool {
     and code.left_margin + code.widths.sum() + code.right_margin == label_dots
 }
 
-// Whether the label has room for these symbols, a check symbol, a stop and both margins.
-spec fn fits(symbols: [Symbol], module_dots: Int, label: Label) -> Bool {
-  dots_needed(symbols.size + 1) * module_dots * label.dot_size <= label.width
+// Whether the label has room for so many symbols, a check symbol, a stop and both margins.
+spec fn fits(symbol_count: Int, module_dots: Int, label: Label) -> Bool {
+  dots_needed(symbol_count + 1) * module_dots * label.dot_size <= label.width
 }
 
 spec fn dots_needed(symbol_count: Int) -> Int { 10 + 11 * symbol_count + 13 + 10 }
@@ -116,23 +123,20 @@ spec fn weighted_sum(symbols: [Symbol]) -> Int {
   if position == 0 { last } else { weighted_sum(symbols[..position]) + position * last }
 }
 
-fn fit(symbols: [Symbol], label_dots: Int) -> Barcode fails EncodeError {
-  claim succeeds == (dots_needed(symbols.size) <= label_dots)
-  claim if fails error {
-    error is :too_wide(dots) and dots == dots_needed(symbols.size)
-  }
+// The width of so many symbols, a stop and both margins.
+fn modules_needed(symbol_count: Size) -> Int {
+  symbol_count * bars.symbol_modules + bars.stop_modules + 2 * margin_modules
+}
 
-  claim if succeeds { fills(result, label_dots) }
-  claim if succeeds {
-    dots_needed(symbols.size) * (result.module_dots + 1) > label_dots
-  }
+fn fit(symbols: [Symbol], label_dots: Int) -> Barcode {
+  proved require dots_needed(symbols.size) <= label_dots
 
-  claim if succeeds { bars.is_drawing(result.widths, symbols, result.module_dots) }
+  claim fills(result, label_dots)
+  claim dots_needed(symbols.size) * (result.module_dots + 1) > label_dots
+  claim bars.is_drawing(result.widths, symbols, result.module_dots)
 
-  code_modules = symbols.size * bars.symbol_modules + bars.stop_modules
-  needed_modules = code_modules + 2 * margin_modules
-  if label_dots < needed_modules { fail :too_wide(needed_modules) }
-
+  needed_modules = modules_needed(symbols.size)
+  code_modules = needed_modules - 2 * margin_modules
   module_dots = label_dots / needed_modules
   blank_dots = label_dots - code_modules * module_dots
   Barcode {

@@ -14,15 +14,17 @@ spec fn is_cost_at(text: [u8], costs: [Costs], at: Int) -> Bool {
   if not (0 <= at < text.size and costs.size == text.size + 1) { return false }
 
   here = costs[at]
-  most = 2 * (text.size - at)
   has_pair = at + 1 < text.size and '0' <= text[at] <= '9' and '0' <= text[at + 1] <= '9'
   here.a == (if text[at] <= 95 { 1 } else { 2 }) + cost_from(costs[at + 1], :a)
     and here.b == (if text[at] >= 32 { 1 } else { 2 }) + cost_from(costs[at + 1], :b)
     and here.c
       == (if has_pair { 1 + cost_from(costs[at + 2], :c) } else { min(here.a, here.b) + 2 })
-    and 0 <= here.a <= most
-    and 0 <= here.b <= most
-    and 0 <= here.c <= most + 2
+    and is_in_range(here, text.size - at)
+}
+
+spec fn is_in_range(costs: Costs, bytes_left: Int) -> Bool {
+  most = 2 * bytes_left
+  0 <= costs.a <= most and 0 <= costs.b <= most and 0 <= costs.c <= most + 2
 }
 
 spec fn lowest(costs: Costs) -> Int { min(costs.a, min(costs.b, costs.c)) }
