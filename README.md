@@ -70,7 +70,7 @@ Of both:
 - They take three things as the meaning of Code 128: the pattern table, what symbols spell (`sets.reading`) with the check symbol's formula, and which widths count as a pattern (`measure.counts_as`). A mistake in those could leave every proof true.
 - A print that's worse than the limits above may be refused. If two or more of its symbols are misread, the check symbol can miss that, and the scan may give another job code. One smudge can do that if it covers parts of two symbols, or joins a neighbor whose own edges are out.
 - They cover the Stet code, and not the generated C interface or the caller in hosts/c/.
-- Running out of memory ends the process, unless the call is inside `shirtcode_TRY`. That's neither proved nor tested.
+- Running out of memory ends the process, unless the call is inside `shirtcode_TRY`. That's only tested.
 
 ## What's only tested
 - Which plan is chosen where several are shortest.

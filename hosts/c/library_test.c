@@ -84,6 +84,22 @@ static void test_long_job_is_refused_in_little_memory(void) {
   EXPECT(made.failed.kind == shirtcode_EncodeError_too_wide && made.failed.too_wide == 11000055);
 }
 
+static void test_lack_of_memory_is_survived_inside_try(void) {
+  shirtcode_Bytes job = {(const uint8_t *)"TEE-1234", 8};
+  shirtcode_Label label = {.width = 50000, .dot_size = 125};
+  shirtcode_BarcodeOrEncodeError made = shirtcode_encode(job, &label);
+  EXPECT(made.kind == shirtcode_BarcodeOrEncodeError_ok);
+  shirtcode_IntSlice widths = {made.ok.widths.data, made.ok.widths.size};
+
+  shirtcode_Heap for_encode = {.limit = 1}, for_decode = {.limit = 1};
+  EXPECT(shirtcode_TRY(&for_encode, shirtcode_encode(job, &label)) == shirtcode_OUT_OF_MEMORY);
+  EXPECT(shirtcode_TRY(&for_decode, shirtcode_decode(widths)) == shirtcode_OUT_OF_MEMORY);
+
+  expect_scan(made.ok.widths, job);
+  shirtcode_drop_Barcode(&made.ok);
+  expect_round_trip(job, label);
+}
+
 static void *run_station(void *name) {
   for (int number = 0; number < 2000; number++) {
     char job[32];
@@ -107,5 +123,6 @@ int main(void) {
   test_job_of_size(1000000);
   test_bad_input_is_refused_without_stopping();
   test_long_job_is_refused_in_little_memory();
+  test_lack_of_memory_is_survived_inside_try();
   test_stations_work_at_once();
 }
