@@ -41,3 +41,10 @@ expect 1 "the label is smudged, or was scanned at an uneven speed" \
 expect 1 "the scan isn't of a whole code" scan ""
 expect 1 "every width has to be positive" scan "2 0 1"
 expect 2 "'x' isn't a whole number that fits in 64 bits" scan "2 x 1"
+
+# A short label fails only when it's flushed, and a long one while it's being printed.
+to_full_disk() { "$@" > /dev/full; }
+no_space="can't write the output: No space left on device"
+expect 3 "$no_space" to_full_disk dist/label print 42 20000 125
+expect 3 "$no_space" to_full_disk dist/label print "$(printf '%010000d' 0)" 100000 1
+expect 3 "$no_space" to_full_disk scan "$widths"
