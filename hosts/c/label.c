@@ -2,6 +2,8 @@
 //
 //   label print JOB LABEL_WIDTH DOT_SIZE   prints the margins on one line, and the widths on the next
 //   label scan                             reads measured widths, and prints the job code
+//
+// It exits with 1 if the library refuses, 2 for bad arguments or input, and 3 if the system fails.
 #include <errno.h>
 #include <inttypes.h>
 #include <stdio.h>
@@ -10,7 +12,7 @@
 
 #include "shirtcode.h"
 
-enum { DONE = 0, REFUSED = 1, BAD_USAGE = 2 };
+enum { DONE = 0, REFUSED = 1, BAD_USAGE = 2, FAILED = 3 };
 
 static bool parse_number(const char *text, int64_t *number) {
   char *end;
@@ -104,7 +106,7 @@ static int scan_label(void) {
       widths = realloc(widths, capacity * sizeof *widths);
       if (!widths) {
         perror("can't hold the scan");
-        exit(REFUSED);
+        exit(FAILED);
       }
     }
     is_valid = parse_number(word, &widths[size++]);
@@ -115,9 +117,16 @@ static int scan_label(void) {
   return status;
 }
 
-int main(int argc, char **argv) {
+static int run(int argc, char **argv) {
   if (argc == 5 && strcmp(argv[1], "print") == 0) return print_label(argv[2], argv[3], argv[4]);
   if (argc == 2 && strcmp(argv[1], "scan") == 0) return scan_label();
   fputs("usage: label print JOB LABEL_WIDTH DOT_SIZE\n       label scan < WIDTHS\n", stderr);
   return BAD_USAGE;
+}
+
+int main(int argc, char **argv) {
+  int status = run(argc, argv);
+  if (fflush(stdout) == 0 && !ferror(stdout)) return status;
+  perror("can't write the output");
+  return FAILED;
 }
