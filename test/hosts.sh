@@ -48,3 +48,9 @@ no_space="can't write the output: No space left on device"
 expect 3 "$no_space" to_full_disk dist/label print 42 20000 125
 expect 3 "$no_space" to_full_disk dist/label print "$(printf '%010000d' 0)" 100000 1
 expect 3 "$no_space" to_full_disk scan "$widths"
+
+# Input that couldn't all be read isn't passed off as a scan, good or bad.
+scan_folder() { dist/label scan < hosts; }
+scan_with_zero_byte() { printf '%s\000junk\n' "$widths" | dist/label scan; }
+expect 3 "can't read the scan: Is a directory" scan_folder
+expect 2 "the scan has a zero byte in it" scan_with_zero_byte
