@@ -100,7 +100,8 @@ static int scan_label(void) {
   int64_t *widths = NULL;
   size_t size = 0, capacity = 0;
   bool is_valid = true;
-  for (char *word; is_valid && scanf("%ms", &word) == 1; free(word)) {
+  int start, end;
+  for (char *word; is_valid && scanf(" %n%ms%n", &start, &word, &end) == 1; free(word)) {
     if (size == capacity) {
       capacity = 2 * capacity + 64;
       widths = realloc(widths, capacity * sizeof *widths);
@@ -109,7 +110,14 @@ static int scan_label(void) {
         exit(FAILED);
       }
     }
-    is_valid = parse_number(word, &widths[size++]);
+    bool has_zero_byte = strlen(word) != (size_t)(end - start);
+    if (has_zero_byte) fputs("the scan has a zero byte in it\n", stderr);
+    is_valid = !has_zero_byte && parse_number(word, &widths[size++]);
+  }
+
+  if (ferror(stdin) || (is_valid && !feof(stdin))) {
+    perror("can't read the scan");
+    exit(FAILED);
   }
 
   int status = is_valid ? print_job((shirtcode_IntSlice){.data = widths, .size = size}) : BAD_USAGE;
