@@ -54,6 +54,7 @@ proof fn drawing_is_even(widths: [Int], symbols: [Symbol], module_dots: Int) {
     if at < symbols.size {
       measure.sharp_total(widths[6 * at..6 * at + 6], bars.pattern(symbols[at]), module_dots)
     } else {
+      // The stop's first six widths are 11 modules too.
       measure.sharp_total(widths[6 * at..6 * at + 6], bars.stop_pattern[..6], module_dots)
     }
   }
@@ -87,6 +88,7 @@ pub proof fn steady_code_is_read(
     if at < symbols.size {
       measure.total_is_near(widths[6 * at..6 * at + 6], bars.pattern(symbols[at]), blurs[at])
     } else {
+      // The stop is measured without its last bar.
       measure.total_is_near(widths[widths.size - 7..], bars.stop_pattern, blurs[at])
     }
   }

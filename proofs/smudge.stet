@@ -102,9 +102,7 @@ proof fn stop_keeps_direction(widths: [Int], smudged: [Int], found: [u8]) {
   stop = widths[widths.size - 7..]
   measure.legible_stop_counts(stop)
   prove smudged.reversed()[..6] == stop.reversed()[..6]
-  prove every seen: List<Symbol> { not is_scan_of(smudged.reversed(), seen) or seen.size == 0 } by {
-    if seen.size > 0 { prove not has_symbol_at(smudged.reversed(), 0, seen[0]) }
-  }
+  prove every seen: List<Symbol> { not is_scan_of(smudged.reversed(), seen) or seen.size == 0 }
 }
 
 proof fn untouched_symbol_is_kept(
@@ -120,7 +118,6 @@ proof fn untouched_symbol_is_kept(
 
   claim seen[at] == symbols[at]
 
-  prove has_symbol_at(widths, at, symbols[at]) and has_symbol_at(smudged, at, seen[at])
   prove measure.symbol_of(widths[6 * at..6 * at + 6]) == symbols[at]
 }
 
@@ -150,8 +147,7 @@ proof fn neighbor_is_kept(
   prove measure.has_gained(printed, neighbor, gain)
   prove neighbor.sum() == 11 * module + gain
   prove smudged[6 * at..6 * at + 6].sum() <= 11 * module - gain
-  prove measure.are_even(neighbor, smudged[6 * at..6 * at + 6]) by { cases other < at }
-  prove has_symbol_at(smudged, other, seen[other])
+  prove measure.are_even(neighbor, smudged[6 * at..6 * at + 6])
   measure.small_gain_keeps_symbol(printed, symbols[other], module, neighbor, seen[other], gain)
 }
 

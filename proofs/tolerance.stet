@@ -141,10 +141,6 @@ pub proof fn sharp_total(widths: [Int], pattern: [Int], module: Int) {
   claim widths.sum() == 11 * module
 
   sum_of_six(widths)
-  sum_of_six(pattern)
-  prove widths[0] + widths[1] == (pattern[0] + pattern[1]) * module
-  prove widths[2] + widths[3] == (pattern[2] + pattern[3]) * module
-  prove widths[4] + widths[5] == (pattern[4] + pattern[5]) * module
 }
 
 proof fn sum_of_six(widths: [Int]) {
@@ -158,7 +154,7 @@ proof fn gained_pair_rounds(part: Int, modules: Int, seen: Int, module: Int, gai
   require modules * module <= part <= modules * module + gain
   require rounds_to(part, 11 * module + gain, seen)
 
-  claim seen == modules by { cases modules }
+  claim seen == modules
 }
 
 pub proof fn legible_symbol_counts(widths: [Int], pattern: [Int]) {
@@ -230,10 +226,7 @@ proof fn tolerates_in_stop(widths: [Int], blur: Distortion) {
     == 11 * blur.module + edge_error(widths, stop, blur, 6) - blur.first_error
   pair_rounds(widths, stop, blur, 5, widths[..6].sum())
 
-  prove every at in 0..7 { widths[at] > 0 } by { cases at }
   backward = widths.reversed()[..6]
-  prove every at in 0..6 { backward[at] == widths[6 - at] }
-  prove are_widths(backward, 6)
   prove backward.sum() == widths[..6].sum() - widths[0] + widths[6]
   pair_rounds(widths, stop, blur, 5, backward.sum())
   pair_rounds(widths, stop, blur, 4, backward.sum())
@@ -258,7 +251,6 @@ proof fn backward_stop_is_no_symbol(widths: [Int], symbol: Symbol) {
     or pattern[1] + pattern[2] != 2
     or pattern[2] + pattern[3] != 2
     or pattern[3] + pattern[4] != 4
-  prove widths.sum() > 0
 }
 
 proof fn width_is_between_edges(widths: [Int], pattern: [Int], blur: Distortion, at: Int) {
