@@ -58,9 +58,10 @@ Of reading:
 - Another writer's code is read too, from either end, whatever sets, switches and shifts it uses to spell a job code.
 - Any such code is still read if every edge is up to an eighth of a module out, and ink has also spread or shrunk the bars by less than a third of a module. With steadier edges the spread may be more: it and twice the edges' error have to come to less than 7/12 of a module. The module needn't be a whole number of the scanner's units, and may be 7% wider in one symbol than in its neighbor.
 - A scan is refused if a symbol is wider than the one beside it by an eighth or more, since a smudge may have moved the edge between them.
-- If the six widths of one symbol in a readable print become anything else, it's refused or gives the same job code, and never another. If no other edge is out and the scanner's speed is steady, that's so even if the smudge joins the next symbol's first bar, or the last one's final space. Both leave out every 103rd symbol after the start, to which Code 128's check gives no weight.
+- If the six widths of one symbol in a readable print become anything else, it's refused or gives the same job code, and never another. That leaves out the stop, and every 103rd symbol after the start, to which Code 128's check gives no weight.
+- That's so even if a smudge within the symbol joins the space before it or the bar after it, as long as no other edge is out and the scanner's speed is steady.
 - Any list of widths gives the same job code, or the same refusal, when it's reversed.
-- `decode` returns a job code exactly when, from one end, the widths count as symbols that spell it, the right check symbol and a stop. The exceptions are an empty code, a scan with symbols that uneven, and one that has a start and a stop from both ends, which are always refused. A refusal gives the first reason that applies, and the first symbol that's unreadable.
+- `decode` returns a job code exactly when, from one end, the widths count as symbols that spell it, the right check symbol and a stop. The exceptions are an empty code, a scan with such uneven symbols, and one that has a start and a stop from both ends, which are always refused. A refusal gives the first reason that applies, and the first symbol that's unreadable.
 - Six widths are recognized as a symbol exactly when they meet a rule that's stated apart from the code: each two neighbors among the first five round to the pattern's modules, and the three bars together are within 1.75 modules of its bars. So no widths count as two symbols. For the stop, the last space and bar also round to 3 modules.
 
 Of both:
@@ -68,8 +69,9 @@ Of both:
 
 ## Where the proofs stop
 - They take three things as the meaning of Code 128: the pattern table, what symbols spell (`sets.reading`) with the check symbol's formula, and which widths count as a pattern (`measure.counts_as`). A mistake in those could leave every proof true.
-- A print that's worse than the limits above may be refused. If two or more of its symbols are misread, the check symbol can miss that, and the scan may give another job code. One smudge can do that if it covers parts of two symbols, or joins a neighbor whose own edges are out.
+- A print that's worse than the limits above may be refused. If two or more of its symbols are misread, the check symbol can miss that, and the scan may give another job code. The proofs don't rule that out for one smudge that covers parts of two symbols, adds or removes bars, or joins a neighbor whose own edges are out.
 - They cover the Stet code, and not the generated C interface or the caller in hosts/c/.
+- `decode` isn't given the margins, so your scanner has to see that they're blank.
 - Running out of memory ends the process, unless the call is inside `shirtcode_TRY`. That's only tested.
 
 ## What's only tested
@@ -87,6 +89,6 @@ Of both:
 | planner.stet | Where to switch and shift |
 | bars.stet | The pattern table, and drawing |
 | measure.stet | Recognizing a symbol from measured widths |
-| proofs/ | The longer proofs. The rules about two calls are in shirtcode.stet, the limits on a print in tolerance.stet, and the rule about one bad symbol in smudge.stet |
+| proofs/ | The longer proofs. The rules about two calls are in shirtcode.stet, the limits on a print in tolerance.stet, and the rules about a smudge in smudge.stet |
 | hosts/c/ | The small caller, and the tests in C |
 | test/ | Scripts that run the tests in C and this page's examples |
