@@ -51,7 +51,7 @@ Of writing:
 - Each margin is at least 10 modules, where a module is the narrowest bar's width. The code is centered, and with its margins it covers exactly the label's whole dots.
 - The module is the widest that fits: with one more dot, the code and its margins would run off the label.
 - On a label with a positive width and dot size, an ASCII job that isn't empty is refused exactly when it wouldn't fit with modules of one dot. Any other job or label is refused. A refusal gives the first reason that applies, with the right position or number of dots.
-- A refusal takes no memory, however long the job is.
+- Checking whether a job fits takes no memory, however long it is.
 
 Of reading:
 - The widths that `encode` returns decode to the same job code, from either end.
@@ -78,6 +78,7 @@ Of both:
 - Which plan is chosen where several are shortest.
 - A scanner whose speed changes within a symbol, and a smudge that adds bars, by one example each.
 - That the pattern table, the character sets and the check symbol are Code 128's. They were written without a copy of the standard, and are tested against the table's own regularities, a second spelling of it and two well-known codes. The rule for inexact widths hasn't been compared with the standard's either. No real printer or scanner has been tried.
+- That `encode` checks the fit before it takes any memory, so that a job that's far too long is just refused.
 - The calls from C, including several threads at once and a job of a million bytes, which test/hosts.sh runs.
 - The two examples above, which test/readme.sh builds and runs as they're written.
 

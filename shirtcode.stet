@@ -5,8 +5,6 @@ must not panic
 
 part proofs/shirtcode, proofs/smudge
 
-import cost
-
 import ./bars
 import ./measure
 import ./planner
@@ -58,23 +56,26 @@ export fn encode(job: [u8], label: Label) -> Barcode fails EncodeError {
   }
 
   claim if fails error { is_reason_to_refuse(error, job, label) }
-
-  // A refusal takes no memory, however long the job is.
-  claim if fails { cost.memory() == 0 }
   claim terminates
+
+  check_job_fits(job, label)
+
+  var symbols = planner.plan(job)
+  symbols.push(check_symbol(symbols))
+  fit(symbols, label.width / label.dot_size)
+}
+
+// Every refusal is made here, so that one takes no memory, however long the job is.
+fn check_job_fits(job: [u8], label: Label) fails EncodeError {
+  claim never allocates
+  claim if succeeds { job.all(byte => byte < 128) }
 
   if label.width <= 0 or label.dot_size <= 0 { fail :bad_label }
   if job.is_empty() { fail :empty_job }
   if job.find_where(byte => byte >= 128) is some(at) { fail :not_ascii(at) }
 
-  // A plan takes memory for each byte of the job, so one is only made if it will fit.
-  label_dots = label.width / label.dot_size
   needed_modules = modules_needed(planner.fewest_symbols(job) + 1)
-  if label_dots < needed_modules { fail :too_wide(needed_modules) }
-
-  var symbols = planner.plan(job)
-  symbols.push(check_symbol(symbols))
-  fit(symbols, label_dots)
+  if label.width / label.dot_size < needed_modules { fail :too_wide(needed_modules) }
 }
 
 // Whether the error is true of the job and the label, and none that's listed before it is.

@@ -71,12 +71,12 @@ static void test_bad_input_is_refused_without_stopping(void) {
   }
 }
 
-// A whole file might be passed as the job by mistake. The heap's limit stands for a small machine.
-static void test_long_job_is_refused_in_little_memory(void) {
+// A whole file might be passed as the job by mistake. This heap has no room for anything.
+static void test_long_job_is_refused_without_memory(void) {
   static uint8_t job[1000000];
   memset(job, 'A', sizeof job);
   shirtcode_Label label = {.width = 50000, .dot_size = 125};
-  shirtcode_Heap heap = {.limit = 1000000};
+  shirtcode_Heap heap = {.limit = 1};
   static shirtcode_BarcodeOrEncodeError made;
   EXPECT(shirtcode_TRY(&heap, made = shirtcode_encode((shirtcode_Bytes){job, sizeof job}, &label)) ==
          shirtcode_RETURNED);
@@ -122,7 +122,7 @@ int main(void) {
   test_job_of_size(128);
   test_job_of_size(1000000);
   test_bad_input_is_refused_without_stopping();
-  test_long_job_is_refused_in_little_memory();
+  test_long_job_is_refused_without_memory();
   test_lack_of_memory_is_survived_inside_try();
   test_stations_work_at_once();
 }
