@@ -70,7 +70,7 @@ pub fn draw(symbols: [Symbol], module_dots: Int) -> List<Int> {
 
   claim is_drawing(result, symbols, module_dots)
   claim result.sum() == (11 * symbols.size + 13) * module_dots
-  claim every width in result { width > 0 }
+  claim every width in result { width >= module_dots }
 
   var widths = List<Int>()
   for at, symbol in symbols {

@@ -3,7 +3,7 @@
 // A panic would end the shop's program.
 must not panic
 
-part proofs/shirtcode, proofs/smudge
+part proofs/fitting, proofs/shirtcode, proofs/smudge
 
 import ./bars
 import ./measure
@@ -13,9 +13,9 @@ import ./sets { Symbol }
 // The blank margin that Code 128 needs on each side, in modules.
 export const margin_modules = 10
 
-// A label's printable width, and the width of one printer dot. Both are in any one unit, such as
-// micrometres.
-pub data Label { width: Int, dot_size: Int }
+// A label's printable width, the width of one printer dot, and the narrowest bar or space that the
+// shop will accept, or 0 for no limit. All are in any one unit, such as micrometres.
+pub data Label { width: Int, dot_size: Int, narrowest_bar: Int = 0 }
 
 // One row across a label, in dots. The margins and the widths add up to all of its whole dots.
 pub data Barcode {
@@ -28,12 +28,13 @@ pub data Barcode {
 }
 
 pub type EncodeError =
-  // The label's width or its dot size is zero or negative.
+  // The label's width or its dot size is zero or negative, or its narrowest bar is negative.
   | bad_label
   | empty_job
   // The position of the first byte that's over 127, counted from 0.
   | not_ascii(Int)
-  // How many dots wide the label would have to be.
+  // How many dots wide the label would have to be, with the same dot size and narrowest bar. If
+  // that's more than a signed 64-bit integer holds, it's the largest that does.
   | too_wide(Int)
 
 // Makes the barcode for a job code, with the fewest symbols and then the widest bars that fit, in
@@ -43,14 +44,19 @@ export fn encode(job: [u8], label: Label) -> Barcode fails EncodeError {
   claim if succeeds { is_code_for(job, planner.plan(job), result) }
   claim if succeeds { fills(result, label.width / label.dot_size) }
 
+  // No bar or space is too fine for the shop's scanner.
+  claim if succeeds {
+    every width in result.widths { width * label.dot_size >= label.narrowest_bar }
+  }
+
   // With one more dot to a module, the code and its margins would run off the label.
   claim if succeeds {
     not fits(planner.plan(job).size, result.module_dots + 1, label)
   }
 
-  // An ASCII job is refused only if it's empty, or wouldn't fit even with modules of one dot.
-  claim if label.width > 0 and label.dot_size > 0 and job.size > 0 and job.all(byte => byte < 128) {
-    succeeds == fits(planner.fewest_symbols(job), 1, label)
+  // An ASCII job is refused only if it's empty, or wouldn't fit even at the least module.
+  claim if is_label(label) and job.size > 0 and job.all(byte => byte < 128) {
+    succeeds == fits(planner.fewest_symbols(job), least_module(label), label)
   } else {
     fails
   }
@@ -62,7 +68,10 @@ export fn encode(job: [u8], label: Label) -> Barcode fails EncodeError {
 
   var symbols = planner.plan(job)
   symbols.push(check_symbol(symbols))
-  fit(symbols, label.width / label.dot_size)
+  code = fit(symbols, label.width / label.dot_size)
+  proof fits_by_division(symbols.size - 1, code.module_dots + 1, label)
+  proof widths_meet_limit(code.widths, label)
+  code
 }
 
 // Every refusal is made here, so that one takes no memory, however long the job is.
@@ -70,25 +79,45 @@ fn check_job_fits(job: [u8], label: Label) fails EncodeError {
   claim never allocates
   claim if succeeds { job.all(byte => byte < 128) }
 
-  if label.width <= 0 or label.dot_size <= 0 { fail :bad_label }
+  if label.width <= 0 or label.dot_size <= 0 or label.narrowest_bar < 0 { fail :bad_label }
   if job.is_empty() { fail :empty_job }
   if job.find_where(byte => byte >= 128) is some(at) { fail :not_ascii(at) }
 
+  // This compares modules, since the dots that are needed may be more than an Int holds.
   needed_modules = modules_needed(planner.fewest_symbols(job) + 1)
-  if label.width / label.dot_size < needed_modules { fail :too_wide(needed_modules) }
+  least_module_dots = max(label.narrowest_bar.ceil_div(label.dot_size), 1)
+  prove least_module_dots == least_module(label)
+  proof fits_by_division(planner.fewest_symbols(job), least_module_dots, label)
+  if label.width / label.dot_size / needed_modules < least_module_dots {
+    fail :too_wide(needed_modules.saturating_mul(least_module_dots))
+  }
+}
+
+spec fn is_label(label: Label) -> Bool {
+  label.width > 0 and label.dot_size > 0 and label.narrowest_bar >= 0
+}
+
+// The fewest whole dots that are at least as wide as the narrowest bar, and never under one.
+spec fn least_module(label: Label) -> Int {
+  require is_label(label)
+
+  claim result >= 1 and result * label.dot_size >= label.narrowest_bar
+  claim result == 1 or (result - 1) * label.dot_size < label.narrowest_bar
+
+  if label.narrowest_bar == 0 { 1 } else { (label.narrowest_bar - 1) / label.dot_size + 1 }
 }
 
 // Whether the error is true of the job and the label, and none that's listed before it is.
 spec fn is_reason_to_refuse(error: EncodeError, job: [u8], label: Label) -> Bool {
-  is_label = label.width > 0 and label.dot_size > 0
   match error {
-    :bad_label => not is_label
-    :empty_job => is_label and job.size == 0
-    :not_ascii(at) => is_label and job.find_where(byte => byte > 127) == at
-    :too_wide(dots) => is_label
+    :bad_label => not is_label(label)
+    :empty_job => is_label(label) and job.size == 0
+    :not_ascii(at) => is_label(label) and job.find_where(byte => byte > 127) == at
+    :too_wide(dots) => is_label(label)
       and job.size > 0
       and job.all(byte => byte < 128)
-      and dots == dots_needed(planner.fewest_symbols(job) + 1)
+      and dots
+        == min(dots_needed(planner.fewest_symbols(job) + 1) * least_module(label), Int.max_value())
   }
 }
 
@@ -135,6 +164,7 @@ fn fit(symbols: [Symbol], label_dots: Int) -> Barcode {
   claim fills(result, label_dots)
   claim dots_needed(symbols.size) * (result.module_dots + 1) > label_dots
   claim bars.is_drawing(result.widths, symbols, result.module_dots)
+  claim every width in result.widths { width >= label_dots / dots_needed(symbols.size) }
 
   needed_modules = modules_needed(symbols.size)
   code_modules = needed_modules - 2 * margin_modules

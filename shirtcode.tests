@@ -53,6 +53,61 @@ test "a bad label or job is refused" {
   expect encode([127, 128, 255], dots(900)) fails :not_ascii(1)
 }
 
+fn limited(width: Int, dot_size: Int, narrowest_bar: Int) -> Label {
+  Label { width, dot_size, narrowest_bar }
+}
+
+const long_job = "ORD-20270106-004217-FRONT-navy-XL"
+
+test "a bar may be just as wide as the shop's limit, but no narrower" {
+  code = encode("42", limited(20000, 125, 250))
+  expect code is Barcode { module_dots: 2, left_margin: 34, right_margin: 34, .. }
+  expect code.widths == widths_of("422464 224266 264262 4662224")
+  expect encode("42", limited(20000, 125, 251)) fails :too_wide(198)
+}
+
+test "a limit of up to one dot is the same as none" {
+  code = encode(long_job, Label { width: 25000, dot_size: 42 })
+  expect code is Barcode { module_dots: 1, left_margin: 115, right_margin: 115, .. }
+  expect encode(long_job, limited(25000, 42, each(0, 1, 42))) == code
+  expect encode(long_job, limited(25000, 42, 43)) fails :too_wide(770)
+}
+
+test "a refusal gives the fewest dots that would do under the limit" {
+  expect encode("42", limited(each(16499, 1000), 125, 250)) fails :too_wide(132)
+  expect encode("42", limited(16500, 125, 250))
+    is Barcode { module_dots: 2, left_margin: 20, right_margin: 20, .. }
+
+  expect encode(long_job, limited(25000, 42, 190)) fails :too_wide(1925)
+  expect encode(long_job, limited(80850, 42, 190))
+    is Barcode { module_dots: 5, left_margin: 50, right_margin: 50, .. }
+}
+
+test "under a limit, the bars are still as wide as will fit" {
+  job = "TEE-20270106-XL"
+  expect encode(job, limited(25000, 85, 170)) fails :too_wide(396)
+  expect encode(job, limited(38000, 85, 170))
+    is Barcode { module_dots: 2, left_margin: 45, right_margin: 46, .. }
+  expect encode(job, limited(100_000, 85, 170))
+    is Barcode { module_dots: 5, left_margin: 143, right_margin: 143, .. }
+}
+
+test "a negative limit is a bad label, and the reasons for refusing keep their order" {
+  expect encode(each("", "42"), limited(20000, 125, each(-1, Int.min_value()))) fails :bad_label
+  expect encode("", limited(100, 125, 250)) fails :empty_job
+  expect encode("café", limited(100, 125, 250)) fails :not_ascii(3)
+}
+
+test "a job that needs more dots than an Int holds is refused with the largest" {
+  most = Int.max_value()
+  expect encode("42", limited(each(20000, most), 1, most)) fails :too_wide(Int.max_value())
+  expect encode("42", limited(20000, most - 1, most)) fails :too_wide(132)
+
+  // The widest label of all is on either side of these two limits.
+  expect encode("42", limited(most, 1, most / 66)).module_dots == most / 66
+  expect encode("42", limited(most, 1, most / 66 + 1)) fails :too_wide(Int.max_value())
+}
+
 // Returns the job code, or else the failure, so that two scans can be compared.
 fn outcome(widths: [Int]) -> (List<u8>, ScanError?) {
   job = decode(widths) catch e { return ([], e) }

@@ -64,7 +64,7 @@ static void report_scan_error(shirtcode_ScanError error) {
 }
 
 static int print_label(const char *job, const char *width, const char *dot_size) {
-  shirtcode_Label label;
+  shirtcode_Label label = {0};
   if (!parse_number(width, &label.width) || !parse_number(dot_size, &label.dot_size)) return BAD_USAGE;
 
   shirtcode_Bytes bytes = {.data = (const uint8_t *)job, .size = strlen(job)};
