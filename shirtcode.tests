@@ -108,6 +108,28 @@ test "a job that needs more dots than an Int holds is refused with the largest" 
   expect encode("42", limited(most, 1, most / 66 + 1)) fails :too_wide(Int.max_value())
 }
 
+fn dots_asked_for(job: [u8], label: Label) -> Int? {
+  _ = encode(job, label) catch :too_wide(needed) { return needed }
+  none
+}
+
+test "any job is printed within the limit on the dots that its refusal gives, and no fewer" (
+  first: Ascii,
+  rest: List<Ascii>,
+  extra_dot_size: u8,
+  limit: u16,
+) {
+  job = concat([[u8(first)], rest.map(character => u8(character))])
+  dot_size = 1 + Int(extra_dot_size)
+  needed = dots_asked_for(job, limited(1, dot_size, limit)) else panic("no code fits in one dot")
+
+  width = needed * dot_size
+  code = encode(job, limited(width, dot_size, limit))
+  expect code.widths.all(bar => bar * dot_size >= limit)
+  expect code == encode(job, Label { width, dot_size })
+  expect dots_asked_for(job, limited(width - 1, dot_size, limit)) == needed
+}
+
 // Returns the job code, or else the failure, so that two scans can be compared.
 fn outcome(widths: [Int]) -> (List<u8>, ScanError?) {
   job = decode(widths) catch e { return ([], e) }

@@ -2,6 +2,28 @@
 
 part of shirtcode
 
+// The shop can pick its label stock by a refusal: with the same dot size and limit, the job is
+// accepted on just the labels that have at least the dots that it gives. The largest Int may stand
+// for more, so a label of that many dots isn't promised to do.
+pub proof fn refusal_gives_fewest_dots(job: [u8], label: Label, stock: Label) {
+  require stock.dot_size == label.dot_size, stock.narrowest_bar == label.narrowest_bar
+
+  claim if encode(job, label) fails :too_wide(dots) {
+    if stock.width < dots * stock.dot_size {
+      encode(job, stock) fails
+    } else if dots < Int.max_value() {
+      encode(job, stock) succeeds
+    }
+  }
+}
+
+// A limit only refuses. A job that's accepted under one gets the code that it would with none.
+pub proof fn limit_changes_no_code(job: [u8], label: Label) {
+  claim if encode(job, label) returns code {
+    encode(job, Label { ..label, narrowest_bar: 0 }) == code
+  }
+}
+
 // The code divides where its claims multiply, and the two agree.
 proof fn fits_by_division(symbol_count: Int, module_dots: Int, label: Label) {
   require is_label(label), symbol_count >= 0
