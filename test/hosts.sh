@@ -30,6 +30,21 @@ expect 1 "byte 4 of the job code isn't ASCII" dist/label print café 20000 125
 expect 1 "the label's width and dot size have to be positive" dist/label print 42 20000 0
 expect 2 "'2cm' isn't a whole number that fits in 64 bits" dist/label print 42 2cm 125
 
+# The narrowest bar is an optional last argument.
+most=9223372036854775807
+unlimited=$(dist/label print 42 20000 125)
+expect 0 "$unlimited" dist/label print 42 20000 125 0
+expect 0 "$unlimited" dist/label print 42 20000 125 250
+expect 1 "the code needs a label 198 dots wide" dist/label print 42 20000 125 251
+expect 1 "the code needs a label $most dots wide" dist/label print 42 20000 1 $most
+expect 1 "the code needs a label 132 dots wide" dist/label print 42 20000 9223372036854775806 $most
+expect 1 "the narrowest bar can't be negative" dist/label print 42 20000 125 -1
+expect 1 "the label's width and dot size have to be positive" dist/label print 42 0 125 -1
+expect 1 "the label's width and dot size have to be positive" dist/label print 42 20000 0 -1
+expect 2 "'0.2mm' isn't a whole number that fits in 64 bits" dist/label print 42 20000 125 0.2mm
+expect 2 "usage: label print JOB LABEL_WIDTH DOT_SIZE [NARROWEST_BAR]
+       label scan < WIDTHS" dist/label print 42 20000 125 250 1
+
 widths=$(dist/label print TEE-20270106-xl 50000 125 | tail -n 1)
 expect 0 TEE-20270106-xl scan "$widths"
 expect 0 TEE-20270106-xl scan "$(printf '%s\n' $widths | tac)"

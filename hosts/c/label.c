@@ -1,7 +1,9 @@
 // A small caller, with standard output for its printer and standard input for its scanner.
 //
-//   label print JOB LABEL_WIDTH DOT_SIZE   prints the margins on one line, and the widths on the next
-//   label scan                             reads measured widths, and prints the job code
+//   label print JOB LABEL_WIDTH DOT_SIZE [NARROWEST_BAR]
+//     prints the margins on one line, and the widths on the next
+//   label scan
+//     reads measured widths, and prints the job code
 //
 // It exits with 1 if the library refuses, 2 for bad arguments or input, and 3 if the system fails.
 #include <errno.h>
@@ -23,10 +25,14 @@ static bool parse_number(const char *text, int64_t *number) {
   return false;
 }
 
-static void report_encode_error(shirtcode_EncodeError error) {
+static void report_encode_error(shirtcode_EncodeError error, shirtcode_Label label) {
   switch (error.kind) {
     case shirtcode_EncodeError_bad_label:
-      fputs("the label's width and dot size have to be positive\n", stderr);
+      if (label.width <= 0 || label.dot_size <= 0) {
+        fputs("the label's width and dot size have to be positive\n", stderr);
+      } else {
+        fputs("the narrowest bar can't be negative\n", stderr);
+      }
       break;
     case shirtcode_EncodeError_empty_job:
       fputs("the job code is empty\n", stderr);
@@ -63,14 +69,15 @@ static void report_scan_error(shirtcode_ScanError error) {
   }
 }
 
-static int print_label(const char *job, const char *width, const char *dot_size) {
+static int print_label(const char *job, const char *width, const char *dot_size, const char *narrowest_bar) {
   shirtcode_Label label = {0};
   if (!parse_number(width, &label.width) || !parse_number(dot_size, &label.dot_size)) return BAD_USAGE;
+  if (!parse_number(narrowest_bar, &label.narrowest_bar)) return BAD_USAGE;
 
   shirtcode_Bytes bytes = {.data = (const uint8_t *)job, .size = strlen(job)};
   shirtcode_BarcodeOrEncodeError result = shirtcode_encode(bytes, &label);
   if (result.kind == shirtcode_BarcodeOrEncodeError_failed) {
-    report_encode_error(result.failed);
+    report_encode_error(result.failed, label);
     return REFUSED;
   }
 
@@ -126,9 +133,11 @@ static int scan_label(void) {
 }
 
 static int run(int argc, char **argv) {
-  if (argc == 5 && strcmp(argv[1], "print") == 0) return print_label(argv[2], argv[3], argv[4]);
+  if ((argc == 5 || argc == 6) && strcmp(argv[1], "print") == 0) {
+    return print_label(argv[2], argv[3], argv[4], argc == 6 ? argv[5] : "0");
+  }
   if (argc == 2 && strcmp(argv[1], "scan") == 0) return scan_label();
-  fputs("usage: label print JOB LABEL_WIDTH DOT_SIZE\n       label scan < WIDTHS\n", stderr);
+  fputs("usage: label print JOB LABEL_WIDTH DOT_SIZE [NARROWEST_BAR]\n       label scan < WIDTHS\n", stderr);
   return BAD_USAGE;
 }
 

@@ -72,16 +72,16 @@ static void test_bad_input_is_refused_without_stopping(void) {
 }
 
 // A whole file might be passed as the job by mistake. This heap has no room for anything.
-static void test_long_job_is_refused_without_memory(void) {
+static void test_long_job_is_refused_without_memory(int64_t narrowest_bar, int64_t needed_dots) {
   static uint8_t job[1000000];
   memset(job, 'A', sizeof job);
-  shirtcode_Label label = {.width = 50000, .dot_size = 125};
+  shirtcode_Label label = {.width = 50000, .dot_size = 125, .narrowest_bar = narrowest_bar};
   shirtcode_Heap heap = {.limit = 1};
   static shirtcode_BarcodeOrEncodeError made;
   EXPECT(shirtcode_TRY(&heap, made = shirtcode_encode((shirtcode_Bytes){job, sizeof job}, &label)) ==
          shirtcode_RETURNED);
   EXPECT(made.kind == shirtcode_BarcodeOrEncodeError_failed);
-  EXPECT(made.failed.kind == shirtcode_EncodeError_too_wide && made.failed.too_wide == 11000055);
+  EXPECT(made.failed.kind == shirtcode_EncodeError_too_wide && made.failed.too_wide == needed_dots);
 }
 
 static void test_lack_of_memory_is_survived_inside_try(void) {
@@ -122,7 +122,8 @@ int main(void) {
   test_job_of_size(128);
   test_job_of_size(1000000);
   test_bad_input_is_refused_without_stopping();
-  test_long_job_is_refused_without_memory();
+  test_long_job_is_refused_without_memory(0, 11000055);
+  test_long_job_is_refused_without_memory(251, 3 * 11000055);
   test_lack_of_memory_is_survived_inside_try();
   test_stations_work_at_once();
 }
