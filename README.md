@@ -2,13 +2,13 @@
 
 A library for C programs that writes job codes as Code 128 barcodes, and reads scans of them back. Your program keeps the printer and the scanner.
 
-- `shirtcode_encode` takes an ASCII job code, a label's width and the size of a printer dot, both in any one unit. It returns a left margin, the widths of the bars and spaces, and a right margin, all in dots.
+- `shirtcode_encode` takes an ASCII job code, a label's width, the size of a printer dot and, if you like, the narrowest bar that you'll accept, all in any one unit. It returns a left margin, the widths of the bars and spaces, and a right margin, all in dots.
 - `shirtcode_decode` takes the measured widths from the first bar to the last, without the margins, as whole numbers in any one unit and in either direction. It returns the job code.
 
 Neither keeps any state, so any thread may call them. The generated shirtcode.h lists the ways in which each can refuse.
 
 ## Try it
-hosts/c/label.c is a small caller. This builds it, and makes a code for a 20 mm label with dots of 0.125 mm.
+hosts/c/label.c is a small caller. This builds it, and makes a code for a 20 mm label with dots of 0.125 mm. The second code, on a 50 mm label, may have no bar under 0.25 mm.
 ```sh
 stet build --lib c shirtcode.stet -o dist/c    # To ship, write release in place of build.
 cc -O2 -iquote dist/c hosts/c/label.c dist/c/libshirtcode.a -pthread -o dist/label
@@ -17,7 +17,7 @@ dist/label print 42 20000 125
 # margins 34 and 34 dots, module 2
 # 4 2 2 4 6 4 2 2 4 2 6 6 2 6 4 2 6 2 4 6 6 2 2 2 4
 
-dist/label print TEE-20270106-xl 50000 125 | tail -n 1 | dist/label scan
+dist/label print TEE-20270106-xl 50000 125 250 | tail -n 1 | dist/label scan
 # TEE-20270106-xl
 ```
 
@@ -44,13 +44,19 @@ int main(void) {
 }
 ```
 
+To refuse bars that are too fine for your scanner, add a limit to the label, as in `.narrowest_bar = 250`. Zero means no limit, and is what an initializer that leaves it out gives. If you fill in a label field by field, set this one too.
+
+The *least module* is the fewest whole dots that are at least as wide as the limit, and is never under one dot. A job that doesn't fit at the least module is refused as `too_wide`, with the fewest dots across a label that would take it, or `INT64_MAX` if it needs more than that.
+
 ## What's proved
 Of writing:
 - No run of symbols spells the job code in fewer, whatever switches and shifts it uses.
 - Each width is its entry in the pattern table times one whole number of dots.
 - Each margin is at least 10 modules, where a module is the narrowest bar's width. The code is centered, and with its margins it covers exactly the label's whole dots.
 - The module is the widest that fits: with one more dot, the code and its margins would run off the label.
-- On a label with a positive width and dot size, an ASCII job that isn't empty is refused exactly when it wouldn't fit with modules of one dot. Any other job or label is refused. A refusal gives the first reason that applies, with the right position or number of dots.
+- No bar or space is narrower than the limit. A job that's accepted under a limit gets the same code as with none.
+- On a label with a positive width and dot size, and a limit that isn't negative, an ASCII job that isn't empty is refused exactly when it wouldn't fit with its margins at the least module. Any other job or label is refused. A refusal gives the first reason that applies, with the right position or number of dots.
+- With the same dot size and limit, a job that's refused as too wide is refused on any label of fewer dots than the refusal gives. It's accepted on any label of that many or more, unless the number is `INT64_MAX`.
 - Checking whether a job fits takes no memory, however long it is.
 
 Of reading:
@@ -69,7 +75,10 @@ Of both:
 
 ## Where the proofs stop
 - They take three things as the meaning of Code 128: the pattern table, what symbols spell (`sets.reading`) with the check symbol's formula, and which widths count as a pattern (`measure.counts_as`). A mistake in those could leave every proof true.
-- A print that's worse than the limits above may be refused. If two or more of its symbols are misread, the check symbol can miss that, and the scan may give another job code. The proofs don't rule that out for one smudge that covers parts of two symbols, adds or removes bars, or joins a neighbor whose own edges are out.
+- A print that's worse than the limits above may be refused. The only check is Code 128's own, so three kinds of damage can still give another job code:
+  1. Two or more symbols are misread. About 1 in 100 scans with two misread symbols passes the check. The proofs don't rule that out for one smudge that covers parts of two symbols, adds or removes bars, or joins a neighbor whose own edges are out.
+  2. The 103rd symbol after the start is misread, or the 206th and so on. That takes a job of about 70 characters or more.
+  3. The start symbol is rubbed off, but for a blot that touches the next bar. The label for polo-0090 then reads as 79767913990090.
 - They cover the Stet code, and not the generated C interface or the caller in hosts/c/.
 - `decode` isn't given the margins, so your scanner has to see that they're blank.
 - Running out of memory ends the process, unless the call is inside `shirtcode_TRY`. That's only tested.
@@ -90,6 +99,6 @@ Of both:
 | planner.stet | Where to switch and shift |
 | bars.stet | The pattern table, and drawing |
 | measure.stet | Recognizing a symbol from measured widths |
-| proofs/ | The longer proofs. The rules about two calls are in shirtcode.stet, the limits on a print in tolerance.stet, and the rules about a smudge in smudge.stet |
+| proofs/ | The longer proofs. The rules about the narrowest bar and label stock are in fitting.stet, those about scanning back in shirtcode.stet, the limits on a print in tolerance.stet, and the rules about a smudge in smudge.stet |
 | hosts/c/ | The small caller, and the tests in C |
 | test/ | Scripts that run the tests in C and this page's examples |
