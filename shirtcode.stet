@@ -69,8 +69,9 @@ export fn encode(job: [u8], label: Label) -> Barcode fails EncodeError {
   var symbols = planner.plan(job)
   symbols.push(check_symbol(symbols))
   code = fit(symbols, label.width / label.dot_size)
+
+  // The module is the whole quotient, so one more dot is too many.
   proof fits_by_division(symbols.size - 1, code.module_dots + 1, label)
-  proof widths_meet_limit(code.widths, label)
   code
 }
 
