@@ -1,7 +1,7 @@
 # Notes
 
 ## Open questions about the spec
-- **What should a refusal promise when no label is wide enough?** If a job needs more dots than a signed 64-bit integer holds, the refusal gives the largest that does. With a dot size of 1, a label of that many dots can be passed, so the ticket's third "must hold" would have the job accepted there. It's still refused, since its bars would be under the limit or off the label. Rule 11 has that exception.
+None.
 
 ## Rules that must always hold
 1. A label scans back as exactly the job code that it was made for.
@@ -10,11 +10,15 @@
 4. A code is never printed without its blank margins or past the label's edge, and one that fits with its margins under the shop's limit on the narrowest bar is never refused.
 5. A scan gives the same answer in either direction.
 6. A scan whose check symbol is wrong never gives a job code.
-7. No job text, label or scan crashes or hangs the shop's program, as long as there's memory for a code that fits the label, or for a copy of the scan.
+7. No job text, label, scan or pass crashes or hangs the shop's program, as long as there's memory for a code that fits the label, for a copy of the scan, or for a few copies of the longest pass.
 8. Any writer's valid code for a job is read, if its ink spread, its edges and the scanner's speed are within the limits in README.md.
 9. On a print that's otherwise clean, a smudge that leaves one symbol its three bars never gives another job's code, even if it joins a neighbor, unless the check symbol gives that one no weight.
 10. No code is printed with a bar or a space narrower than the shop's limit.
 11. A job that's refused as too wide is accepted on a label of the dots that the refusal gives, and is refused on one dot fewer. The exception is a job that needs a width too large to pass, which is refused on every label with that dot size and limit.
+12. Passes give a job only when enough of them each show it between blank margins, and none shows another.
+13. Reversing any pass, or putting good passes in another order, never changes the answer.
+14. A pass across a clean label that's printed here, margins included, shows its job, whatever lies beyond the margins and whatever the speck size.
+15. The time to read passes grows in proportion to the number of widths, whatever they are.
 
 ## Other rules
 - Dot size is the width of one printer dot, in the label's unit.
@@ -27,3 +31,5 @@
 - A scan is refused if neighboring symbols differ in width by an eighth. A rescan costs less than a spoiled shirt.
 - Code 128's own check is enough for one scan, so a job code has no check digit or fixed form. README.md gives the three kinds of damage that can still give another job.
 - Code 128's check symbol gives no weight to every 103rd symbol, so in a code that long it can't catch a misreading of that one.
+- `label read` takes a line of nothing but white space as blank. Blank lines aren't counted, in "2 of 3 passes" or in a bad pass's number, which starts at 1.
+- `label read` reads all of its input before it judges any, so a word that isn't a whole number of 64 bits comes before every refusal.
