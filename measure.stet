@@ -132,7 +132,7 @@ fn ink_of(widths: [Int]) -> i128 {
   i128(widths[0]) + widths[2] + widths[4]
 }
 
-fn total_of(widths: [Int]) -> i128 {
+pub fn total_of(widths: [Int]) -> i128 {
   proved require widths.size == 6
 
   ink_of(widths) + widths[1] + widths[3] + widths[5]

@@ -1,0 +1,73 @@
+// The codes for jobs 42 and 43, and a GS1 code, at 10 to a module.
+const code_42 = "20 10 10 20 30 20 10 10 20 10 30 30 10 30 20 10 30 10 20 30 30 10 10 10 20"
+const code_43 = "20 10 10 20 30 20 10 10 20 30 30 10 10 10 30 10 20 30 20 30 30 10 10 10 20"
+
+const gs1_code = "20 10 10 20 30 20 40 10 10 10 30 10 10 10 20 10 30 30 10 20 40 20 10 10 "
+  + "20 30 30 10 10 10 20"
+
+// P, Q and G stand for those three codes.
+fn pass_of(text: Str) -> List<Int> {
+  numbers = text.replace("P", code_42).replace("Q", code_43).replace("G", gs1_code)
+  numbers.words().map(word => word.to_int() else panic("{word} isn't a number"))
+}
+
+fn read_texts(texts: [Str], needed: Int = 1) -> Sighting {
+  passes = texts.map(text => pass_of(text))
+  read_passes(passes.map(pass => pass[..]), needed)
+}
+
+fn seen(job: Str, pass_count: Int) -> Sighting { Sighting { job: job.bytes, pass_count } }
+
+test "a code needs a margin of 7 modules on each side" {
+  expect read_texts(["70 P 70"]) == seen("42", 1)
+  expect read_texts([each("69 P 70", "70 P 69", "0 P 0")]) fails :too_few_passes(0)
+}
+
+test "all else in a pass is ignored, in either direction" {
+  pass = pass_of(each("0 500 40 15 100 P 100 25 3", "100 G 100 P 100"))
+  expect read_passes([pass[..]], 1) == seen("42", 1)
+  expect read_passes([pass.reversed()[..]], 1) == seen("42", 1)
+  expect read_texts(["100 G 100"]) fails :too_few_passes(0)
+}
+
+test "a code that's light on dark isn't read" {
+  expect read_texts(["0 100 P 100 0"]) fails :too_few_passes(0)
+}
+
+test "enough passes have to show the job, and each counts once" {
+  near = pass_of("100 P 100")
+  far = near.reversed().map(width => 3 * width)
+  blank = [900]
+  passes = [near[..], far[..], blank[..]]
+  expect read_passes(passes, each(1, 2)) == seen("42", 2)
+  expect read_passes(passes, 3) fails :too_few_passes(2)
+  expect read_texts(["100 P 100 P 100"], 2) fails :too_few_passes(1)
+}
+
+test "a second job is a conflict, however few passes show it" {
+  usual = "100 P 100"
+  expect read_texts([usual, usual, usual, usual, usual, "100 Q 100"], each(1, 9)) fails :conflict
+  expect read_texts(["100 P 70 Q 100"]) fails :conflict
+  expect read_texts(["100 P 69 Q 100"]) fails :too_few_passes(0)
+}
+
+test "the first bad pass is refused, before any conflict" {
+  bad = each("", "100 P", "100 0 100", "-1", "9223372036854775807 1 0")
+  expect read_texts(["100 P 100", "100 Q 100", bad]) fails :bad_pass(2)
+  expect read_texts(["100 P 100", bad, bad]) fails :bad_pass(1)
+}
+
+test "a bad setting is refused before a bad pass" {
+  expect read_texts([""], each(0, Int.min_value())) fails :bad_setting
+}
+
+test "no passes, or a blank one, are too few" {
+  expect read_texts([]) fails :too_few_passes(0)
+  expect read_texts([each("0", "9223372036854775807")]) fails :too_few_passes(0)
+}
+
+test "the widest pass of all doesn't overflow" {
+  code = encode("42", Label { width: Int.max_value(), dot_size: 1 })
+  pass = [code.left_margin] + code.widths + [code.right_margin]
+  expect read_passes([pass[..]], 1) == seen("42", 1)
+}
