@@ -9,7 +9,7 @@ const least_margin_modules = 7
 pub data Sighting { job: List<u8>, pass_count: Int }
 
 pub type PassError =
-  // Fewer than one pass has to agree.
+  // Fewer than one pass has to agree, or the speck size is negative.
   | bad_setting
   // The position of the first pass that isn't a valid sweep, counted from 0.
   | bad_pass(Int)
@@ -23,16 +23,20 @@ pub type PassError =
 // A pass is the widths of all that one sweep saw, in either direction. They're light and dark in
 // turn, and begin and end with light. The first and the last may be zero, the rest are positive,
 // and their sum fits in a signed 64-bit integer.
-export fn read_passes(passes: [[Int]], passes_needed: Int) -> Sighting fails PassError {
+//
+// Each pass is read as it's given, and also without its specks, which are the widths of at most
+// `speck_size`. Zero means none.
+export fn read_passes(passes: [[Int]], passes_needed: Int, speck_size: Int) -> Sighting
+    fails PassError {
   claim terminates
 
-  if passes_needed < 1 { fail :bad_setting }
+  if passes_needed < 1 or speck_size < 0 { fail :bad_setting }
   if passes.find_where(pass => not is_valid_pass(pass)) is some(at) { fail :bad_pass(at) }
 
   var agreed: List<u8>? = none
   var pass_count = 0
   for pass in passes {
-    jobs = jobs_in(pass)
+    jobs = jobs_shown(pass, speck_size)
     first = jobs.first() else continue
     if agreed is none { agreed = first }
 
@@ -54,6 +58,12 @@ fn is_valid_pass(pass: [Int]) -> Bool {
   }
 
   pass.size % 2 == 1
+}
+
+// The pass as it's given counts too, since cleaning ruins a code whose bars are as fine as specks.
+fn jobs_shown(pass: [Int], speck_size: Int) -> List<List<u8>> {
+  cleaned = specks.clean(pass, speck_size)
+  if cleaned == pass { jobs_in(pass) } else { jobs_in(pass) + jobs_in(cleaned) }
 }
 
 fn jobs_in(pass: [Int]) -> List<List<u8>> { forward_jobs(pass) + forward_jobs(pass.reversed()) }

@@ -11,9 +11,9 @@ fn pass_of(text: Str) -> List<Int> {
   numbers.words().map(word => word.to_int() else panic("{word} isn't a number"))
 }
 
-fn read_texts(texts: [Str], needed: Int = 1) -> Sighting {
+fn read_texts(texts: [Str], needed: Int = 1, speck_size: Int = 0) -> Sighting {
   passes = texts.map(text => pass_of(text))
-  read_passes(passes.map(pass => pass[..]), needed)
+  read_passes(passes.map(pass => pass[..]), needed, speck_size)
 }
 
 fn seen(job: Str, pass_count: Int) -> Sighting { Sighting { job: job.bytes, pass_count } }
@@ -25,8 +25,8 @@ test "a code needs a margin of 7 modules on each side" {
 
 test "all else in a pass is ignored, in either direction" {
   pass = pass_of(each("0 500 40 15 100 P 100 25 3", "100 G 100 P 100"))
-  expect read_passes([pass[..]], 1) == seen("42", 1)
-  expect read_passes([pass.reversed()[..]], 1) == seen("42", 1)
+  expect read_passes([pass[..]], 1, 0) == seen("42", 1)
+  expect read_passes([pass.reversed()[..]], 1, 0) == seen("42", 1)
   expect read_texts(["100 G 100"]) fails :too_few_passes(0)
 }
 
@@ -39,8 +39,8 @@ test "enough passes have to show the job, and each counts once" {
   far = near.reversed().map(width => 3 * width)
   blank = [900]
   passes = [near[..], far[..], blank[..]]
-  expect read_passes(passes, each(1, 2)) == seen("42", 2)
-  expect read_passes(passes, 3) fails :too_few_passes(2)
+  expect read_passes(passes, each(1, 2), 0) == seen("42", 2)
+  expect read_passes(passes, 3, 0) fails :too_few_passes(2)
   expect read_texts(["100 P 100 P 100"], 2) fails :too_few_passes(1)
 }
 
@@ -59,6 +59,7 @@ test "the first bad pass is refused, before any conflict" {
 
 test "a bad setting is refused before a bad pass" {
   expect read_texts([""], each(0, Int.min_value())) fails :bad_setting
+  expect read_texts([""], speck_size: -1) fails :bad_setting
 }
 
 test "no passes, or a blank one, are too few" {
@@ -69,5 +70,35 @@ test "no passes, or a blank one, are too few" {
 test "the widest pass of all doesn't overflow" {
   code = encode("42", Label { width: Int.max_value(), dot_size: 1 })
   pass = [code.left_margin] + code.widths + [code.right_margin]
-  expect read_passes([pass[..]], 1) == seen("42", 1)
+  expect read_passes([pass[..]], 1, 0) == seen("42", 1)
+}
+
+// The code for job 42, with other widths in place of one.
+fn code_42_with(at: Size, widths: Str) -> Text {
+  var words = code_42.words().list()
+  words[at] = widths
+  words.join(" ")
+}
+
+test "a hairline in a bar and lint in a margin are cleaned away" {
+  pass = "60 2 38 {code_42_with(4, "14 2 14")} 100"
+  expect read_texts([pass], speck_size: 2) == seen("42", 1)
+  expect read_texts([pass], speck_size: each(0, 1, 10)) fails :too_few_passes(0)
+}
+
+test "a bar that's broken into specks is mended" {
+  pass = "100 {code_42_with(0, "2 4 2 4 2 4 2")} 100"
+  expect read_texts([pass], speck_size: 4) == seen("42", 1)
+  expect read_texts([pass], speck_size: 3) fails :too_few_passes(0)
+}
+
+test "a clean pass shows its job whatever the speck size, and counts once" {
+  expect read_texts(["100 P 100"], speck_size: each(10, Int.max_value())) == seen("42", 1)
+  expect read_texts([each("100 P 100", "9 1 100 P 100")], 2, 2) fails :too_few_passes(1)
+}
+
+test "a job that only shows when its pass is cleaned is a conflict too" {
+  pass = "100 Q 100 {code_42_with(4, "14 2 14")} 100"
+  expect read_texts([pass], speck_size: 1) == seen("43", 1)
+  expect read_texts([pass], speck_size: 2) fails :conflict
 }

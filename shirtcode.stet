@@ -9,6 +9,7 @@ import ./bars
 import ./measure
 import ./planner
 import ./sets { Symbol }
+import ./specks
 
 // The blank margin that Code 128 needs on each side, in modules.
 export const margin_modules = 10
