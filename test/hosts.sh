@@ -42,8 +42,10 @@ expect 1 "the narrowest bar can't be negative" dist/label print 42 20000 125 -1
 expect 1 "the label's width and dot size have to be positive" dist/label print 42 0 125 -1
 expect 1 "the label's width and dot size have to be positive" dist/label print 42 20000 0 -1
 expect 2 "'0.2mm' isn't a whole number that fits in 64 bits" dist/label print 42 20000 125 0.2mm
-expect 2 "usage: label print JOB LABEL_WIDTH DOT_SIZE [NARROWEST_BAR]
-       label scan < WIDTHS" dist/label print 42 20000 125 250 1
+usage="usage: label print JOB LABEL_WIDTH DOT_SIZE [NARROWEST_BAR]
+       label scan < WIDTHS
+       label read PASSES_NEEDED [SPECK_SIZE] < PASSES"
+expect 2 "$usage" dist/label print 42 20000 125 250 1
 
 widths=$(dist/label print TEE-20270106-xl 50000 125 | tail -n 1)
 expect 0 TEE-20270106-xl scan "$widths"
@@ -69,3 +71,58 @@ scan_folder() { dist/label scan < hosts; }
 scan_with_zero_byte() { printf '%s\000junk\n' "$widths" | dist/label scan; }
 expect 3 "can't read the scan: Is a directory" scan_folder
 expect 2 "the scan has a zero byte in it" scan_with_zero_byte
+
+# read_lines SETTINGS LINE...
+read_lines() {
+  settings=$1
+  shift
+  printf '%s\n' "$@" | dist/label read $settings
+}
+
+# The codes for jobs 42 and 43.
+p="20 10 10 20 30 20 10 10 20 10 30 30 10 30 20 10 30 10 20 30 30 10 10 10 20"
+q="20 10 10 20 30 20 10 10 20 30 30 10 10 10 30 10 20 30 20 30 30 10 10 10 20"
+usual="100 $p 100"
+far=$(for width in $usual; do echo $((3 * width)); done | tac | tr '\n' ' ')
+expect 0 "2 of 3 passes
+42" read_lines 2 "$usual" "" "$far" 900
+expect 1 "too few passes show a job: 2 of the 3 needed" read_lines 3 "$usual" "" "$far" 900
+expect 1 "too few passes show a job: 0 of the 1 needed" read_lines 1 ""
+
+for settings in 0 "1 -1"; do
+  expect 1 "at least one pass is needed, and the speck size can't be negative" read_lines "$settings" "$usual"
+done
+
+for needed in 1 9; do
+  expect 1 "more than one job is in view" \
+    read_lines $needed "$usual" "$usual" "$usual" "$usual" "$usual" "100 $q 100"
+done
+expect 1 "more than one job is in view" read_lines 1 "100 $p 70 $q 100"
+
+for bad in "100 $p" "100 0 100" -1 "$most 1 0"; do
+  expect 1 "pass 3 isn't a valid sweep" read_lines 1 "$usual" "" "100 $q 100" "$bad"
+done
+
+# The speck size is 0 unless it's given.
+expect 0 "1 of 1 passes
+42" read_lines "1 1" "60 1 39 $p 100"
+expect 1 "too few passes show a job: 0 of the 1 needed" read_lines 1 "60 1 39 $p 100"
+
+# A line may end in CR LF, or in nothing, and one of just white space is blank.
+read_odd_lines() { printf '%s\r\n \t\r\n\t%s' "$usual" "$usual" | dist/label read 2; }
+expect 0 "2 of 2 passes
+42" read_odd_lines
+
+not_a_number="isn't a whole number that fits in 64 bits"
+expect 2 "'two' $not_a_number" read_lines two "$usual"
+expect 2 "'0.5' $not_a_number" read_lines "1 0.5" "$usual"
+expect 2 "'x' $not_a_number" read_lines 0 "$usual" -1 "100 x 100"
+expect 2 "'${most}0' $not_a_number" read_lines 1 "${most}0"
+expect 2 "$usage" dist/label read
+expect 2 "$usage" dist/label read 1 0 0
+
+read_folder() { dist/label read 1 < hosts; }
+read_with_zero_byte() { printf '%s\000junk\n' "$usual" | dist/label read 1; }
+expect 3 "can't read the scan: Is a directory" read_folder
+expect 2 "the scan has a zero byte in it" read_with_zero_byte
+expect 3 "$no_space" to_full_disk read_lines 1 "$usual"

@@ -4,6 +4,8 @@
 //     prints the margins on one line, and the widths on the next
 //   label scan
 //     reads measured widths, and prints the job code
+//   label read PASSES_NEEDED [SPECK_SIZE]
+//     reads a raw pass from each line, and prints how many showed the job, and then its code
 //
 // It exits with 1 if the library refuses, 2 for bad arguments or input, and 3 if the system fails.
 #include <errno.h>
@@ -69,6 +71,24 @@ static void report_scan_error(shirtcode_ScanError error) {
   }
 }
 
+static void report_pass_error(shirtcode_PassError error, int64_t passes_needed) {
+  switch (error.kind) {
+    case shirtcode_PassError_bad_setting:
+      fputs("at least one pass is needed, and the speck size can't be negative\n", stderr);
+      break;
+    case shirtcode_PassError_bad_pass:
+      fprintf(stderr, "pass %" PRId64 " isn't a valid sweep\n", error.bad_pass + 1);
+      break;
+    case shirtcode_PassError_conflict:
+      fputs("more than one job is in view\n", stderr);
+      break;
+    case shirtcode_PassError_too_few_passes:
+      fprintf(stderr, "too few passes show a job: %" PRId64 " of the %" PRId64 " needed\n",
+              error.too_few_passes, passes_needed);
+      break;
+  }
+}
+
 static int print_label(const char *job, const char *width, const char *dot_size, const char *narrowest_bar) {
   shirtcode_Label label = {0};
   if (!parse_number(width, &label.width) || !parse_number(dot_size, &label.dot_size)) return BAD_USAGE;
@@ -103,32 +123,102 @@ static int print_job(shirtcode_IntSlice widths) {
   return DONE;
 }
 
+// Returns the array, which may have moved, with room for one more item.
+static void *make_room(void *items, size_t size, size_t *capacity, size_t item_size) {
+  if (size < *capacity) return items;
+  *capacity = 2 * *capacity + 64;
+  items = realloc(items, *capacity * item_size);
+  if (items) return items;
+  perror("can't hold the scan");
+  exit(FAILED);
+}
+
+// Input that couldn't all be read mustn't pass for a scan. It's left unread after a bad word.
+static void check_input_was_read(bool is_valid) {
+  if (ferror(stdin) || (is_valid && !feof(stdin))) {
+    perror("can't read the scan");
+    exit(FAILED);
+  }
+}
+
 static int scan_label(void) {
   int64_t *widths = NULL;
   size_t size = 0, capacity = 0;
   bool is_valid = true;
   int start, end;
   for (char *word; is_valid && scanf(" %n%ms%n", &start, &word, &end) == 1; free(word)) {
-    if (size == capacity) {
-      capacity = 2 * capacity + 64;
-      widths = realloc(widths, capacity * sizeof *widths);
-      if (!widths) {
-        perror("can't hold the scan");
-        exit(FAILED);
-      }
-    }
+    widths = make_room(widths, size, &capacity, sizeof *widths);
     bool has_zero_byte = strlen(word) != (size_t)(end - start);
     if (has_zero_byte) fputs("the scan has a zero byte in it\n", stderr);
     is_valid = !has_zero_byte && parse_number(word, &widths[size++]);
   }
 
-  if (ferror(stdin) || (is_valid && !feof(stdin))) {
-    perror("can't read the scan");
-    exit(FAILED);
-  }
-
+  check_input_was_read(is_valid);
   int status = is_valid ? print_job((shirtcode_IntSlice){.data = widths, .size = size}) : BAD_USAGE;
   free(widths);
+  return status;
+}
+
+static int print_sighting(shirtcode_IntSliceSlice passes, int64_t passes_needed, int64_t speck_size) {
+  shirtcode_SightingOrPassError result = shirtcode_read_passes(passes, passes_needed, speck_size);
+  if (result.kind == shirtcode_SightingOrPassError_failed) {
+    report_pass_error(result.failed, passes_needed);
+    return REFUSED;
+  }
+
+  printf("%" PRId64 " of %zu passes\n", result.ok.pass_count, passes.size);
+  fwrite(result.ok.job.data, 1, result.ok.job.size, stdout);
+  putchar('\n');
+  shirtcode_drop_Sighting(&result.ok);
+  return DONE;
+}
+
+// The widths of all the passes, one pass after another.
+typedef struct {
+  int64_t *data;
+  size_t size, capacity;
+} Widths;
+
+static bool add_widths(Widths *widths, char *line, size_t length) {
+  if (strlen(line) != length) {
+    fputs("the scan has a zero byte in it\n", stderr);
+    return false;
+  }
+
+  const char *blanks = " \t\n\v\f\r";
+  for (char *word = strtok(line, blanks); word; word = strtok(NULL, blanks)) {
+    widths->data = make_room(widths->data, widths->size, &widths->capacity, sizeof *widths->data);
+    if (!parse_number(word, &widths->data[widths->size++])) return false;
+  }
+  return true;
+}
+
+static int read_label(const char *needed, const char *speck) {
+  int64_t passes_needed, speck_size;
+  if (!parse_number(needed, &passes_needed) || !parse_number(speck, &speck_size)) return BAD_USAGE;
+
+  Widths widths = {0};
+  shirtcode_IntSlice *passes = NULL;
+  size_t count = 0, capacity = 0, line_capacity = 0;
+  char *line = NULL;
+  bool is_valid = true;
+  for (ssize_t length; is_valid && (length = getline(&line, &line_capacity, stdin)) >= 0;) {
+    size_t start = widths.size;
+    is_valid = add_widths(&widths, line, (size_t)length);
+    if (widths.size == start) continue;
+    passes = make_room(passes, count, &capacity, sizeof *passes);
+    passes[count++].size = widths.size - start;
+  }
+  check_input_was_read(is_valid);
+
+  // The widths move as they grow, so nothing points to them until now.
+  for (size_t i = 0, start = 0; i < count; start += passes[i++].size) passes[i].data = widths.data + start;
+
+  shirtcode_IntSliceSlice all = {.data = passes, .size = count};
+  int status = is_valid ? print_sighting(all, passes_needed, speck_size) : BAD_USAGE;
+  free(line);
+  free(passes);
+  free(widths.data);
   return status;
 }
 
@@ -137,7 +227,13 @@ static int run(int argc, char **argv) {
     return print_label(argv[2], argv[3], argv[4], argc == 6 ? argv[5] : "0");
   }
   if (argc == 2 && strcmp(argv[1], "scan") == 0) return scan_label();
-  fputs("usage: label print JOB LABEL_WIDTH DOT_SIZE [NARROWEST_BAR]\n       label scan < WIDTHS\n", stderr);
+  if ((argc == 3 || argc == 4) && strcmp(argv[1], "read") == 0) {
+    return read_label(argv[2], argc == 4 ? argv[3] : "0");
+  }
+  fputs("usage: label print JOB LABEL_WIDTH DOT_SIZE [NARROWEST_BAR]\n"
+        "       label scan < WIDTHS\n"
+        "       label read PASSES_NEEDED [SPECK_SIZE] < PASSES\n",
+        stderr);
   return BAD_USAGE;
 }
 
