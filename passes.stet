@@ -28,6 +28,23 @@ pub type PassError =
 // `speck_size`. Zero means none.
 export fn read_passes(passes: [[Int]], passes_needed: Int, speck_size: Int) -> Sighting
     fails PassError {
+  // A job is given only when enough passes each show it, and none shows another.
+  claim if succeeds {
+    result.pass_count == passes.count(pass => pass_shows(pass, speck_size, result.job))
+      and result.pass_count >= passes_needed
+      and every job: List<u8> {
+        if is_in_view(passes, speck_size, job) { job == result.job }
+      }
+  }
+
+  claim if succeeds {
+    are_settings(passes_needed, speck_size) and are_passes(passes)
+  }
+
+  claim if fails error {
+    is_reason_to_give_no_job(error, passes, passes_needed, speck_size)
+  }
+
   claim terminates
 
   if passes_needed < 1 or speck_size < 0 { fail :bad_setting }
@@ -35,7 +52,16 @@ export fn read_passes(passes: [[Int]], passes_needed: Int, speck_size: Int) -> S
 
   var agreed: List<u8>? = none
   var pass_count = 0
-  for pass in passes {
+  for at, pass in passes {
+    invariant pass_count == passes[..at].count(done => shows_a_job(done, speck_size))
+    invariant (agreed is none) == (pass_count == 0)
+    invariant if agreed is some(job) { is_in_view(passes, speck_size, job) }
+    invariant every done in passes[..at] {
+      every job: List<u8> {
+        if pass_shows(done, speck_size, job) { agreed == job }
+      }
+    }
+
     jobs = jobs_shown(pass, speck_size)
     first = jobs.first() else continue
     if agreed is none { agreed = first }
@@ -49,9 +75,90 @@ export fn read_passes(passes: [[Int]], passes_needed: Int, speck_size: Int) -> S
   fail :too_few_passes(pass_count)
 }
 
+spec fn are_settings(passes_needed: Int, speck_size: Int) -> Bool {
+  passes_needed >= 1 and speck_size >= 0
+}
+
+spec fn are_passes(passes: [[Int]]) -> Bool {
+  every pass in passes { specks.is_pass(pass) }
+}
+
+// Whether the error is true of the passes and settings, and none that's listed before it is.
+spec fn is_reason_to_give_no_job(
+  error: PassError,
+  passes: [[Int]],
+  passes_needed: Int,
+  speck_size: Int,
+) -> Bool {
+  if not are_settings(passes_needed, speck_size) { return error is :bad_setting }
+  if not are_passes(passes) {
+    return error is :bad_pass(at)
+      and 0 <= at < passes.size
+      and are_passes(passes[..at])
+      and not specks.is_pass(passes[at])
+  }
+
+  if has_conflict(passes, speck_size) { return error is :conflict }
+  error is :too_few_passes(count)
+    and count == passes.count(pass => shows_a_job(pass, speck_size))
+    and count < passes_needed
+}
+
+spec fn has_conflict(passes: [[Int]], speck_size: Int) -> Bool {
+  any job: List<u8> {
+    is_in_view(passes, speck_size, job)
+      and any other: List<u8> { other != job and is_in_view(passes, speck_size, other) }
+  }
+}
+
+spec fn is_in_view(passes: [[Int]], speck_size: Int, job: [u8]) -> Bool {
+  any pass in passes { pass_shows(pass, speck_size, job) }
+}
+
+spec fn shows_a_job(pass: [Int], speck_size: Int) -> Bool {
+  any job: List<u8> { pass_shows(pass, speck_size, job) }
+}
+
+spec fn pass_shows(pass: [Int], speck_size: Int, job: [u8]) -> Bool {
+  opaque
+  has_stretch_for(pass, job) or has_stretch_for(specks.cleaned(pass, speck_size), job)
+}
+
+spec fn has_stretch_for(pass: [Int], job: [u8]) -> Bool {
+  opaque
+  any from in 0..pass.size {
+    any to in 0..pass.size {
+      is_between_margins(pass, from, to) and decodes_as(pass[from..to], job)
+    }
+  }
+}
+
+// Whether `pass[from..to]` goes from a dark width to a dark width, with a margin on each side.
+spec fn is_between_margins(pass: [Int], from: Int, to: Int) -> Bool {
+  from % 2 == 1
+    and to % 2 == 0
+    and 0 < from < from + 6 <= to < pass.size
+    and 11 * pass[from - 1] >= 7 * pass[from..from + 6].sum()
+    and 11 * pass[to] >= 7 * pass[to - 6..to].sum()
+}
+
+// Whether `decode` gives the job, as `decodes_as_is_exact` proves.
+spec fn decodes_as(widths: [Int], job: [u8]) -> Bool {
+  decodes_forward_as(widths, job) or decodes_forward_as(widths.reversed(), job)
+}
+
+spec fn decodes_forward_as(widths: [Int], job: [u8]) -> Bool {
+  opaque
+  shows(widths, job) and not has_start_and_stop(widths.reversed())
+}
+
 fn is_valid_pass(pass: [Int]) -> Bool {
+  claim result == specks.is_pass(pass)
+
   var total = 0
   for at, width in pass {
+    invariant total == pass[..at].sum()
+
     least = if at == 0 or at == pass.size - 1 { 0 } else { 1 }
     if width < least or width > Int.max_value() - total { return false }
     total += width
@@ -62,16 +169,54 @@ fn is_valid_pass(pass: [Int]) -> Bool {
 
 // The pass as it's given counts too, since cleaning ruins a code whose bars are as fine as specks.
 fn jobs_shown(pass: [Int], speck_size: Int) -> List<List<u8>> {
+  proved require specks.is_pass(pass)
+
+  claim every job: List<u8> { result.has(job) == pass_shows(pass, speck_size, job) }
+
   cleaned = specks.clean(pass, speck_size)
   if cleaned == pass { jobs_in(pass) } else { jobs_in(pass) + jobs_in(cleaned) }
 }
 
-fn jobs_in(pass: [Int]) -> List<List<u8>> { forward_jobs(pass) + forward_jobs(pass.reversed()) }
+fn jobs_in(pass: [Int]) -> List<List<u8>> {
+  proved require specks.is_pass(pass)
+
+  claim every job: List<u8> { result.has(job) == has_stretch_for(pass, job) }
+
+  proof reversed_is_pass(pass)
+  prove every job: List<u8> {
+    has_stretch_for(pass.reversed(), job) == has_stretch_for(pass, job)
+  } by {
+    stretch_ignores_direction(pass, job)
+  }
+
+  prove every job: List<u8> {
+    has_stretch_for(pass, job)
+      == (has_forward_code(pass, job) or has_forward_code(pass.reversed(), job))
+  } by {
+    stretch_goes_one_way(pass, job)
+  }
+
+  forward_jobs(pass) + forward_jobs(pass.reversed())
+}
 
 // Returns the jobs of the codes whose start comes before their stop.
 fn forward_jobs(pass: [Int]) -> List<List<u8>> {
+  proved require specks.is_pass(pass)
+
+  claim every job in result { has_stretch_for(pass, job) }
+  claim every job: List<u8> {
+    if has_forward_code(pass, job) { result.has(job) }
+  }
+
   var jobs = List<List<u8>>()
   for from in 0..pass.size {
+    invariant every job in jobs { has_stretch_for(pass, job) }
+    invariant every job: List<u8> {
+      every done in 0..from {
+        if has_code_from(pass, done, job) { jobs.has(job) }
+      }
+    }
+
     if job_from(pass, from) is some(job) { jobs.push(job) }
   }
 
@@ -80,6 +225,27 @@ fn forward_jobs(pass: [Int]) -> List<List<u8>> {
 
 // Returns the job of the code whose start symbol begins here, if it has both margins.
 fn job_from(pass: [Int], from: Size) -> List<u8>? {
+  proved require specks.is_pass(pass)
+
+  claim if result is some(job) { has_stretch_for(pass, job) }
+  claim every job: List<u8> {
+    if has_code_from(pass, from, job) { result == job }
+  }
+
+  prove every job: List<u8> {
+    every end in 0..pass.size {
+      if is_code_at(pass, from, end, job) {
+        counts_as_start(pass[from..from + 6])
+          and end_of_data(pass, from + 6) + 7 == end
+          and decode(pass[from..end]) == job
+      }
+    }
+  } by {
+    code_ends_after_its_data(pass, from, end, job)
+    data_has_one_end(pass, from + 6, end - 7, end_of_data(pass, from + 6))
+    forward_code_is_read(pass[from..end], job)
+  }
+
   if from % 2 == 0 or from + 6 >= pass.size { return none }
 
   start = pass[from..from + 6]
@@ -87,17 +253,30 @@ fn job_from(pass: [Int], from: Size) -> List<u8>? {
 
   to = end_of_data(pass, from + 6) + 7
   if to >= pass.size or not is_margin(pass[to], pass[to - 6..to]) { return none }
-  decode(pass[from..to]) catch _ { none }
+  job = decode(pass[from..to]) catch _ { return none }
+
+  proof decodes_as_is_exact(pass[from..to], job)
+  prove is_between_margins(pass, from, to) and decodes_as(pass[from..to], job)
+  job
 }
 
 // Returns where a run of data and check symbols ends, which is the only place that its stop can be.
 // Another start ends it too. So no two runs in step with each other overlap, and the time for a
 // whole pass is in proportion to its size.
 fn end_of_data(pass: [Int], from: Size) -> Int {
+  proved require specks.is_pass(pass), 0 < from < pass.size
+
+  claim is_end_of_data(pass, from, result)
+
   var at = from
   while at + 6 < pass.size
       and measure.symbol_of(pass[at..at + 6]) is some(symbol)
       and sets.set_started_by(symbol) is none {
+    invariant from <= at < pass.size and (at - from) % 6 == 0
+    invariant every done in from..at {
+      if (done - from) % 6 == 0 { has_data_at(pass, done) }
+    }
+
     at += 6
   }
 
@@ -105,12 +284,18 @@ fn end_of_data(pass: [Int], from: Size) -> Int {
 }
 
 fn is_start(widths: [Int]) -> Bool {
+  proved require measure.are_widths(widths, 6)
+
+  claim result == counts_as_start(widths)
+
   measure.symbol_of(widths) is some(symbol) and sets.set_started_by(symbol) is not none
 }
 
 // Whether a light width is a margin for a code that has these six widths at that end.
 fn is_margin(light: Int, end: [Int]) -> Bool {
   proved require end.size == 6
+
+  claim result == (11 * light >= 7 * end.sum())
 
   bars.symbol_modules * i128(light) >= least_margin_modules * measure.total_of(end)
 }

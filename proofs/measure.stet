@@ -40,3 +40,15 @@ proof fn shape_is_its_own(symbol: Symbol) {
   claim shapes[symbol] == shape_of(bars.pattern(symbol))
   claim every other in 0..symbol { shapes[other] != shapes[symbol] }
 }
+
+pub proof fn stop_is_no_symbol(widths: [Int], symbol: Symbol) {
+  require counts_as(widths, [2, 3, 3, 1, 1, 1])
+
+  claim not counts_as(widths, bars.pattern(symbol))
+
+  pattern = bars.pattern(symbol)
+  prove pattern[0] + pattern[1] != 5
+    or pattern[1] + pattern[2] != 6
+    or pattern[2] + pattern[3] != 4
+    or pattern[3] + pattern[4] != 2
+}
