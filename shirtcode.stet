@@ -3,7 +3,7 @@
 // A panic would end the shop's program.
 must not panic
 
-part passes, proofs/fitting, proofs/passes, proofs/shirtcode, proofs/smudge
+part passes, proofs/fitting, proofs/passes, proofs/shirtcode, proofs/smudge, proofs/sweeps
 
 import ./bars
 import ./measure

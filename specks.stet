@@ -1,5 +1,7 @@
 // Cleans hairlines out of the bars of a pass, and lint out of its spaces.
 
+part proofs/specks
+
 // Whether the widths begin and end in one shade, only those two are zero, and an Int holds the sum.
 pub spec fn is_pass(widths: [Int]) -> Bool {
   widths.size % 2 == 1
