@@ -108,3 +108,81 @@ proof fn showing_ignores_direction(pass: [Int], speck_size: Int, job: [u8]) {
   stretch_ignores_direction(pass, job)
   stretch_ignores_direction(specks.cleaned(pass, speck_size), job)
 }
+
+// Nothing is asked of the rest of the pass, or of the speck size.
+pub proof fn clean_label_is_shown(
+  job: [u8],
+  label: Label,
+  pass: [Int],
+  from: Int,
+  ticks: Int,
+  speck_size: Int,
+) {
+  require specks.is_pass(pass)
+
+  claim if encode(job, label) returns code and crosses(pass, from, code, ticks) {
+    pass_shows(pass, speck_size, job) and pass_shows(pass.reversed(), speck_size, job)
+  }
+
+  if encode(job, label) returns code and crosses(pass, from, code, ticks) {
+    to = from + code.widths.size
+    plan = planner.plan(job)
+    module = code.module_dots * ticks
+    scaled_drawing(code.widths, plan + [checksum(plan)], code.module_dots, pass[from..to], ticks)
+    drawing_decodes(pass[from..to], plan, job, module)
+    ends_of_drawing(pass[from..to], plan + [checksum(plan)], module)
+    prove pass[from..to][..6] == pass[from..from + 6]
+    prove pass[from..to][to - from - 6..] == pass[to - 6..to]
+    prove pass[from - 1] >= 10 * module and pass[to] >= 10 * module
+    prove is_between_margins(pass, from, to)
+    prove has_stretch_for(pass, job)
+    showing_ignores_direction(pass, speck_size, job)
+  }
+}
+
+// Whether the pass has the code's bars at `from`, and all of both margins, at so many ticks to a
+// dot.
+spec fn crosses(pass: [Int], from: Int, code: Barcode, ticks: Int) -> Bool {
+  to = from + code.widths.size
+  ticks > 0
+    and from % 2 == 1
+    and 0 < from
+    and to < pass.size
+    and pass[from - 1] >= code.left_margin * ticks
+    and bars.is_scaled(pass[from..to], code.widths, ticks)
+    and pass[to] >= code.right_margin * ticks
+}
+
+proof fn scaled_drawing(
+  widths: [Int],
+  symbols: [Symbol],
+  module_dots: Int,
+  scan: [Int],
+  ticks: Int,
+) {
+  require bars.is_drawing(widths, symbols, module_dots), bars.is_scaled(scan, widths, ticks)
+
+  claim bars.is_drawing(scan, symbols, module_dots * ticks)
+}
+
+proof fn drawing_decodes(widths: [Int], plan: [Symbol], job: [u8], module: Int) {
+  require job.size > 0, sets.spells(plan, job), module > 0
+  require bars.is_drawing(widths, plan + [checksum(plan)], module)
+  require widths.size <= Size.max_items()
+
+  claim decodes_as(widths, job)
+
+  any_writers_code_is_read(widths, plan, job, module)
+  decodes_as_is_exact(widths, job)
+}
+
+proof fn ends_of_drawing(widths: [Int], symbols: [Symbol], module: Int) {
+  require symbols.size > 0, bars.is_drawing(widths, symbols, module)
+
+  claim widths[..6].sum() == 11 * module and widths[widths.size - 6..].sum() == 11 * module
+
+  prove bars.is_scaled(widths[0..6], bars.pattern(symbols[0]), module)
+
+  measure.sharp_total(widths[..6], bars.pattern(symbols[0]), module)
+  measure.sharp_total(widths[widths.size - 6..], bars.stop_pattern[1..], module)
+}
