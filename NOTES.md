@@ -1,7 +1,7 @@
 # Notes
 
 ## Open questions about the spec
-None.
+- **Should rule 9 cover raw passes too?** It holds for `decode`, which is given a whole code. But a symbol that keeps its three bars can be worn so thin that a 7-module gap opens in it, and a blot on the next bar can then pass for a start. `decode` refuses polo-0090 with that damage, while a pass across it shows 79767913990090, since all that's beyond a margin is ignored. The ticket says that damage which every pass sees alike can still give another job, so I followed it, and rule 9 now says that it's about `decode`. One pass that misses the damage makes it a conflict.
 
 ## Rules that must always hold
 1. A label scans back as exactly the job code that it was made for.
@@ -12,7 +12,7 @@ None.
 6. A scan whose check symbol is wrong never gives a job code.
 7. No job text, label, scan or pass crashes or hangs the shop's program, as long as there's memory for a code that fits the label, for a copy of the scan, or for a few copies of the longest pass.
 8. Any writer's valid code for a job is read, if its ink spread, its edges and the scanner's speed are within the limits in README.md.
-9. On a print that's otherwise clean, a smudge that leaves one symbol its three bars never gives another job's code, even if it joins a neighbor, unless the check symbol gives that one no weight.
+9. On a print that's otherwise clean, a smudge that leaves one symbol its three bars never has `decode` give another job's code, even if it joins a neighbor, unless the check symbol gives that one no weight.
 10. No code is printed with a bar or a space narrower than the shop's limit.
 11. A job that's refused as too wide is accepted on a label of the dots that the refusal gives, and is refused on one dot fewer. The exception is a job that needs a width too large to pass, which is refused on every label with that dot size and limit.
 12. Passes give a job only when enough of them each show it between blank margins, and none shows another.

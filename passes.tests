@@ -105,6 +105,19 @@ test "a job that only shows when its pass is cleaned is a conflict too" {
   expect read_texts([pass], speck_size: 2) fails :conflict
 }
 
+// The start symbol is worn down to three slivers, a gap that's wide enough for a margin, and a blot
+// on the next bar, which makes that symbol look like start C. See the open question in NOTES.md.
+test "damage that makes a margin within a code can give another job, if every pass sees it" {
+  clean = encode("polo-0090", Label { width: 1430, dot_size: 1 }).widths
+  worn = [4, 4, 4, 4, 4, 79, 21] + clean[7..]
+  expect decode(worn) fails :no_code
+
+  worn_pass = [100] + worn + [100]
+  clean_pass = [100] + clean + [100]
+  expect read_passes([worn_pass[..], worn_pass[..]], 2, 0) == seen("79767913990090", 2)
+  expect read_passes([worn_pass[..], worn_pass[..], clean_pass[..]], 2, 0) fails :conflict
+}
+
 // ---- A slow model, made from the rules alone, which tries every stretch of a pass ----
 
 fn model_jobs(pass: [Int]) -> Set<List<u8>> {
