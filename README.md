@@ -4,8 +4,9 @@ A library for C programs that writes job codes as Code 128 barcodes, and reads s
 
 - `shirtcode_encode` takes an ASCII job code, a label's width, the size of a printer dot and, if you like, the narrowest bar that you'll accept, all in any one unit. It returns a left margin, the widths of the bars and spaces, and a right margin, all in dots.
 - `shirtcode_decode` takes the measured widths from the first bar to the last, without the margins, as whole numbers in any one unit and in either direction. It returns the job code.
+- `shirtcode_read_passes` takes any number of the scanner's raw passes, with their margins, cloth and lint, how many have to agree, and a speck size. It returns the job code, and how many passes showed it.
 
-Neither keeps any state, so any thread may call them. The generated shirtcode.h lists the ways in which each can refuse.
+None of them keeps any state, so any thread may call them. The generated shirtcode.h lists the ways in which each can refuse.
 
 ## Try it
 hosts/c/label.c is a small caller. This builds it, and makes a code for a 20 mm label with dots of 0.125 mm. The second code, on a 50 mm label, may have no bar under 0.25 mm.
@@ -48,6 +49,49 @@ To refuse bars that are too fine for your scanner, add a limit to the label, as 
 
 The *least module* is the fewest whole dots that are at least as wide as the limit, and is never under one dot. A job that doesn't fit at the least module is refused as `too_wide`, with the fewest dots across a label that would take it, or `INT64_MAX` if it needs more than that.
 
+## Read raw passes
+A *pass* is the widths of all that one sweep saw, light and dark in turn. It begins and ends with light. Those two widths may be zero, the rest are positive, and their sum fits in a signed 64-bit integer.
+
+A pass *shows* a job if `decode` reads that job in some stretch of it that has a light margin of at least 7 modules on each side. Everything else is ignored, including damaged codes and GS1 labels. Each pass is tried as it's given, and also *cleaned*: light specks are joined with the dark on both sides, and then the dark specks that are left are joined with the light.
+
+`label read PASSES_NEEDED [SPECK_SIZE]` takes a pass on each line. The first one here has cloth and lint before the label, the second has a hairline in a bar, and the third missed the label.
+```sh
+dist/label read 2 2 <<END
+0 500 40 15 100 20 10 10 20 30 20 10 10 20 10 30 30 10 30 20 10 30 10 20 30 30 10 10 10 20 100
+100 20 10 10 20 14 2 14 20 10 10 20 10 30 30 10 30 20 10 30 10 20 30 30 10 10 10 20 100
+900
+END
+# 2 of 3 passes
+# 42
+```
+From C, each pass is a slice:
+```c
+#include <stdio.h>
+#include "shirtcode.h"
+
+int main(void) {
+  int64_t across[] = {9, 2, 1, 1, 2, 3, 2, 1, 1, 2, 1, 3, 3, 1, 3, 2, 1, 3, 1, 2, 3, 3, 1, 1, 1, 2, 9};
+  int64_t missed[] = {90};
+  shirtcode_IntSlice sweeps[] = {{across, 27}, {missed, 1}, {across, 27}};
+  shirtcode_IntSliceSlice passes = {.data = sweeps, .size = 3};
+
+  int64_t passes_needed = 2, speck_size = 0;
+  shirtcode_SightingOrPassError read = shirtcode_read_passes(passes, passes_needed, speck_size);
+  if (read.kind != shirtcode_SightingOrPassError_ok) return 1;  // read.failed says why.
+
+  printf("%.*s in %d passes", (int)read.ok.job.size, read.ok.job.data, (int)read.ok.pass_count);
+  shirtcode_drop_Sighting(&read.ok);
+}
+```
+
+To choose the two settings:
+- **Passes needed.** Start with 2 or 3, and have the sweeps cross the label at different heights, so that they don't all meet the same flaw. With 1, a single misread pass can give another job if no other pass shows the right one. A higher number is safer, and means more rescans.
+- **Speck size.** It's in the passes' unit, and 0 means none. Make it as wide as the hairlines and lint that you see, and keep it under the narrowest bar or space that the scanner measures. Half a module is a good start. A larger size joins the code's own bars, so it stops mending anything, though a clean pass still shows its job.
+
+**Any other plain Code 128 label in view is a conflict,** such as a second shirt's or a supplier's, since the library can't tell it from a job's. The call then refuses, however many passes agree, so cover that label or take it away.
+
+**Damage that every pass sees alike can still give another job,** such as a streak down the label's whole height. Agreement only catches damage that some pass misses. The kinds are under "Where the proofs stop".
+
 ## What's proved
 Of writing:
 - No run of symbols spells the job code in fewer, whatever switches and shifts it uses.
@@ -70,17 +114,24 @@ Of reading:
 - `decode` returns a job code exactly when, from one end, the widths count as symbols that spell it, the right check symbol and a stop. The exceptions are an empty code, a scan with such uneven symbols, and one that has a start and a stop from both ends, which are always refused. A refusal gives the first reason that applies, and the first symbol that's unreadable.
 - Six widths are recognized as a symbol exactly when they meet a rule that's stated apart from the code: each two neighbors among the first five round to the pattern's modules, and the three bars together are within 1.75 modules of its bars. So no widths count as two symbols. For the stop, the last space and bar also round to 3 modules.
 
-Of both:
-- No input makes either call panic or loop forever.
+Of raw passes:
+- A job is given exactly when the settings and passes are valid, enough passes each show it, and none shows another. The count is of the passes that show it. No stretch that `decode` would read between margins is missed, in a pass as it's given or cleaned.
+- A refusal gives the first reason that applies, with the first bad pass or the right count.
+- Reversing any of the passes, or putting good passes in another order, never changes the answer.
+- A valid pass across a label from `encode`, margins included, shows its job in either direction, whatever lies beyond the margins and whatever the speck size. That's for exact widths, at any whole number of the scanner's units to a dot.
+
+Of all three:
+- No input makes a call panic or loop forever.
 
 ## Where the proofs stop
-- They take three things as the meaning of Code 128: the pattern table, what symbols spell (`sets.reading`) with the check symbol's formula, and which widths count as a pattern (`measure.counts_as`). A mistake in those could leave every proof true.
+- They take three things as the meaning of Code 128: the pattern table, what symbols spell (`sets.reading`) with the check symbol's formula, and which widths count as a pattern (`measure.counts_as`). For raw passes, they also take what a margin is (`is_between_margins`) and what cleaning does (`specks.cleaned`). A mistake in those could leave every proof true.
 - A print that's worse than the limits above may be refused. The only check is Code 128's own, so three kinds of damage can still give another job code:
   1. Two or more symbols are misread. About 1 in 100 scans with two misread symbols passes the check. The proofs don't rule that out for one smudge that covers parts of two symbols, adds or removes bars, or joins a neighbor whose own edges are out.
   2. The 103rd symbol after the start is misread, or the 206th and so on. That takes a job of about 70 characters or more.
-  3. The start symbol is rubbed off, but for a blot that touches the next bar. The label for polo-0090 then reads as 79767913990090.
+  3. The start symbol is rubbed off, but for a blot that touches the next bar. The label for polo-0090 then reads as 79767913990090. In a raw pass, slivers of the symbol may be left too, if the gap after them is wide enough for a margin. The same can happen to a later symbol, though the rest of the code then has to pass the check by chance.
 - They cover the Stet code, and not the generated C interface or the caller in hosts/c/.
-- `decode` isn't given the margins, so your scanner has to see that they're blank.
+- The two rules about damage to one symbol are proved of `decode`, and not of `read_passes`, which may find a shorter code within a damaged one.
+- `decode` isn't given the margins, so your scanner has to see that they're blank. `read_passes` checks them itself.
 - Running out of memory ends the process, unless the call is inside `shirtcode_TRY`. That's only tested.
 
 ## What's only tested
@@ -88,17 +139,20 @@ Of both:
 - A scanner whose speed changes within a symbol, and a smudge that adds bars, by one example each.
 - That the pattern table, the character sets and the check symbol are Code 128's. They were written without a copy of the standard, and are tested against the table's own regularities, a second spelling of it and two well-known codes. The rule for inexact widths hasn't been compared with the standard's either. No real printer or scanner has been tried.
 - That `encode` checks the fit before it takes any memory, so that a job that's far too long is just refused.
+- That the time for `read_passes` grows in proportion to the number of widths. Passes of three million widths that are made to slow it down are read within a time limit.
 - The calls from C, including several threads at once and a job of a million bytes, which test/hosts.sh runs.
-- The two examples above, which test/readme.sh builds and runs as they're written.
+- The examples above, which test/readme.sh builds and runs as they're written.
 
 ## Where things are
 | File | What it has |
 |-|-|
-| shirtcode.stet | The two calls, fitting to a label, and the check symbol |
+| shirtcode.stet | `encode` and `decode`, fitting to a label, and the check symbol |
+| passes.stet | `read_passes`, and finding the codes in a pass |
+| specks.stet | Cleaning a pass |
 | sets.stet | What symbols spell in sets A, B and C |
 | planner.stet | Where to switch and shift |
 | bars.stet | The pattern table, and drawing |
 | measure.stet | Recognizing a symbol from measured widths |
-| proofs/ | The longer proofs. The rules about the narrowest bar and label stock are in fitting.stet, those about scanning back in shirtcode.stet, the limits on a print in tolerance.stet, and the rules about a smudge in smudge.stet |
+| proofs/ | The longer proofs. The rules about the narrowest bar and label stock are in fitting.stet, those about scanning back in shirtcode.stet, the limits on a print in tolerance.stet, the rules about a smudge in smudge.stet, and those about the direction and order of passes and a clean label in sweeps.stet |
 | hosts/c/ | The small caller, and the tests in C |
 | test/ | Scripts that run the tests in C and this page's examples |

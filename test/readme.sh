@@ -18,7 +18,13 @@ sed -n 's/^# //p' try.sh > wanted
 sed '/^stet /s/ *#.*/ >\&2/' try.sh | sh -eu > gave
 diff -u wanted gave
 
-block c > example.c
-cc -O2 -Wall -Wextra -Werror -iquote dist/c example.c dist/c/libshirtcode.a -pthread -o example
-./example > gave
-printf TEE-1234 | diff -u - gave
+# check_c_example NUMBER OUTPUT. Each example ends with the brace that closes its main.
+check_c_example() {
+  block c | awk -v wanted="$1" 'ended + 1 == wanted { print } /^}$/ { ended++ }' > example.c
+  cc -O2 -Wall -Wextra -Werror -iquote dist/c example.c dist/c/libshirtcode.a -pthread -o example
+  ./example > gave
+  printf %s "$2" | diff -u - gave
+}
+
+check_c_example 1 TEE-1234
+check_c_example 2 "42 in 2 passes"
