@@ -157,8 +157,6 @@ fn is_valid_pass(pass: [Int]) -> Bool {
 
   var total = 0
   for at, width in pass {
-    invariant total == pass[..at].sum()
-
     least = if at == 0 or at == pass.size - 1 { 0 } else { 1 }
     if width < least or width > Int.max_value() - total { return false }
     total += width
@@ -182,10 +180,10 @@ fn jobs_in(pass: [Int]) -> List<List<u8>> {
 
   claim every job: List<u8> { result.has(job) == has_stretch_for(pass, job) }
 
-  proof reversed_is_pass(pass)
   prove every job: List<u8> {
     has_stretch_for(pass.reversed(), job) == has_stretch_for(pass, job)
   } by {
+    // So whatever is found in the reversed pass is shown by this one too.
     stretch_ignores_direction(pass, job)
   }
 
@@ -211,11 +209,6 @@ fn forward_jobs(pass: [Int]) -> List<List<u8>> {
   var jobs = List<List<u8>>()
   for from in 0..pass.size {
     invariant every job in jobs { has_stretch_for(pass, job) }
-    invariant every job: List<u8> {
-      every done in 0..from {
-        if has_code_from(pass, done, job) { jobs.has(job) }
-      }
-    }
 
     if job_from(pass, from) is some(job) { jobs.push(job) }
   }
@@ -242,7 +235,6 @@ fn job_from(pass: [Int], from: Size) -> List<u8>? {
     }
   } by {
     code_ends_after_its_data(pass, from, end, job)
-    data_has_one_end(pass, from + 6, end - 7, end_of_data(pass, from + 6))
     forward_code_is_read(pass[from..end], job)
   }
 
@@ -256,7 +248,6 @@ fn job_from(pass: [Int], from: Size) -> List<u8>? {
   job = decode(pass[from..to]) catch _ { return none }
 
   proof decodes_as_is_exact(pass[from..to], job)
-  prove is_between_margins(pass, from, to) and decodes_as(pass[from..to], job)
   job
 }
 
@@ -273,9 +264,6 @@ fn end_of_data(pass: [Int], from: Size) -> Int {
       and measure.symbol_of(pass[at..at + 6]) is some(symbol)
       and sets.set_started_by(symbol) is none {
     invariant from <= at < pass.size and (at - from) % 6 == 0
-    invariant every done in from..at {
-      if (done - from) % 6 == 0 { has_data_at(pass, done) }
-    }
 
     at += 6
   }

@@ -10,15 +10,13 @@ pub proof fn decodes_as_is_exact(widths: [Int], job: [u8]) {
 
   direction_is_ignored(widths)
   direction_is_ignored(widths.reversed())
-  prove widths.reversed().reversed() == widths
   if decodes_forward_as(widths, job) { forward_code_is_read(widths, job) }
+
+  // A backward code is read in the reversed widths, and `decode` ignores the direction.
   if decodes_forward_as(widths.reversed(), job) { forward_code_is_read(widths.reversed(), job) }
+
   if decode(widths) returns found {
-    if shows(widths, found) {
-      shown_code_is_framed(widths, found)
-    } else {
-      shown_code_is_framed(widths.reversed(), found)
-    }
+    if shows(widths, found) { shown_code_is_framed(widths, found) }
   }
 }
 
@@ -27,7 +25,6 @@ proof fn forward_code_is_read(widths: [Int], job: [u8]) {
 
   claim decode(widths) == job
 
-  shown_code_is_framed(widths, job)
   prove every symbols: List<Symbol> {
     if is_scan_of(widths, symbols) and carries(symbols, job) {
       (if decode(widths) returns found { found == job }) and (if decode(widths) fails _ { false })
@@ -46,7 +43,6 @@ proof fn shown_code_is_framed(widths: [Int], job: [u8]) {
     if is_scan_of(widths, symbols) and carries(symbols, job) { has_start_and_stop(widths) }
   } by {
     sets.starts_only_first(symbols[..symbols.size - 1], 0)
-    prove has_symbol_at(widths, 0, symbols[0])
   }
 }
 
@@ -89,8 +85,6 @@ proof fn code_ends_after_its_data(pass: [Int], from: Int, to: Int, job: [u8]) {
 
   widths = pass[from..to]
   shown_code_is_framed(widths, job)
-  prove widths[0..6] == pass[from..from + 6]
-  prove widths[widths.size - 7..][..6] == pass[to - 7..to - 1]
   prove every symbol in 0..103 {
     not measure.counts_as(pass[to - 7..to - 1], bars.pattern(symbol))
   } by {
@@ -102,7 +96,6 @@ proof fn code_ends_after_its_data(pass: [Int], from: Int, to: Int, job: [u8]) {
   } by {
     index = (at - from) / 6
     only_data_follows_the_start(widths, job, index)
-    prove widths[6 * index..6 * index + 6] == pass[at..at + 6]
   }
 }
 
@@ -117,23 +110,8 @@ proof fn only_data_follows_the_start(widths: [Int], job: [u8], at: Int) {
     }
   } by {
     if at < symbols.size - 1 { sets.starts_only_first(symbols[..symbols.size - 1], at) }
-    prove symbols[at] < 103 and has_symbol_at(widths, at, symbols[at])
   }
 }
-
-proof fn data_has_one_end(pass: [Int], from: Int, end: Int, other: Int) {
-  require is_end_of_data(pass, from, end), is_end_of_data(pass, from, other)
-
-  claim end == other
-}
-
-proof fn reversed_is_pass(pass: [Int]) {
-  claim specks.is_pass(pass.reversed()) == specks.is_pass(pass)
-
-  reversed_sum(pass)
-}
-
-proof fn reversed_sum(widths: [Int]) { claim widths.reversed().sum() == widths.sum() }
 
 proof fn stretch_is_mirrored(pass: [Int], from: Int, to: Int) {
   require pass.size % 2 == 1, is_between_margins(pass, from, to)
@@ -144,8 +122,6 @@ proof fn stretch_is_mirrored(pass: [Int], from: Int, to: Int) {
   size = pass.size
   prove pass.reversed()[size - to..size - to + 6] == pass[to - 6..to].reversed()
   prove pass.reversed()[size - from - 6..size - from] == pass[from..from + 6].reversed()
-  reversed_sum(pass[to - 6..to])
-  reversed_sum(pass[from..from + 6])
 }
 
 proof fn stretch_goes_one_way(pass: [Int], job: [u8]) {
@@ -165,8 +141,6 @@ proof fn stretch_goes_one_way(pass: [Int], job: [u8]) {
     }
   } by {
     stretch_is_mirrored(pass, from, to)
-    prove is_code_at(pass, from, to, job) or is_code_at(backward, size - to, size - from, job)
-    prove has_code_from(pass, from, job) or has_code_from(backward, size - to, job)
   }
 
   prove every from in 0..size {
@@ -176,7 +150,6 @@ proof fn stretch_goes_one_way(pass: [Int], job: [u8]) {
   } by {
     stretch_is_mirrored(backward, from, to)
     prove backward[from..to].reversed().reversed() == backward[from..to]
-    prove decodes_as(pass[size - to..size - from], job)
   }
 }
 
@@ -186,6 +159,8 @@ proof fn stretch_ignores_direction(pass: [Int], job: [u8]) {
   claim has_stretch_for(pass.reversed(), job) == has_stretch_for(pass, job)
 
   reversed_twice(pass)
-  stretch_goes_one_way(pass, job)
+
+  // Both sides come to a forward code in the pass or in its reverse.
   stretch_goes_one_way(pass.reversed(), job)
+  stretch_goes_one_way(pass, job)
 }

@@ -10,10 +10,11 @@ pub proof fn cleaning_ignores_direction(pass: [Int], speck_size: Int) {
   if pass.size >= 3 {
     last = pass.size - 1
     middle = with_specks_joined(pass[1..last], speck_size)
-    prove pass.reversed()[1..last] == pass[1..last].reversed()
     joining_ignores_direction(pass[1..last], speck_size)
     prove [pass[last]] + middle.reversed() + [pass[0]]
       == ([pass[0]] + middle + [pass[last]]).reversed()
+
+    // The same goes for the dark specks as for the light ones.
     joining_ignores_direction([pass[0]] + middle + [pass[last]], speck_size)
   }
 }
@@ -42,8 +43,5 @@ proof fn joins_from_the_front(widths: [Int], speck_size: Int) {
       [widths[0] + widths[1] + rest[0]] + rest[1..]
     }
 
-  if widths.size >= 5 {
-    joins_from_the_front(widths[..widths.size - 2], speck_size)
-    prove widths[..widths.size - 2][2..] == widths[2..][..widths.size - 4]
-  }
+  if widths.size >= 5 { joins_from_the_front(widths[..widths.size - 2], speck_size) }
 }

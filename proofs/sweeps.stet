@@ -20,9 +20,7 @@ pub proof fn direction_of_passes_is_ignored(
     read_passes(turned, needed, speck_size) fails error
   }
 
-  prove every at, pass in passes { specks.is_pass(turned[at]) == specks.is_pass(pass) } by {
-    reversed_is_pass(pass)
-  }
+  prove every at, pass in passes { specks.is_pass(turned[at]) == specks.is_pass(pass) }
 
   if are_passes(passes) {
     prove every at, pass in passes {
@@ -32,12 +30,6 @@ pub proof fn direction_of_passes_is_ignored(
     } by {
       showing_ignores_direction(pass, speck_size, job)
     }
-
-    prove every at, pass in passes {
-      shows_a_job(turned[at], speck_size) == shows_a_job(pass, speck_size)
-    }
-
-    same_view_gives_same_answer(passes, turned, needed, speck_size)
   }
 }
 
@@ -56,47 +48,6 @@ pub proof fn order_of_passes_is_ignored(
   claim if read_passes(passes, needed, speck_size) fails error {
     read_passes(shuffled, needed, speck_size) fails error
   }
-
-  same_view_gives_same_answer(passes, shuffled, needed, speck_size)
-}
-
-proof fn same_view_gives_same_answer(
-  passes: [[Int]],
-  others: [[Int]],
-  needed: Int,
-  speck_size: Int,
-) {
-  require passes.size <= Size.max_items(), others.size == passes.size
-  require are_passes(passes), are_passes(others)
-  require every job: List<u8> {
-    is_in_view(others, speck_size, job) == is_in_view(passes, speck_size, job)
-  }
-
-  require others.count(pass => shows_a_job(pass, speck_size))
-    == passes.count(pass => shows_a_job(pass, speck_size))
-
-  claim if read_passes(passes, needed, speck_size) returns sighting {
-    read_passes(others, needed, speck_size) == sighting
-  }
-
-  claim if read_passes(passes, needed, speck_size) fails error {
-    read_passes(others, needed, speck_size) fails error
-  }
-
-  prove has_conflict(others, speck_size) == has_conflict(passes, speck_size)
-
-  sighting_is_of_the_view(passes, needed, speck_size)
-  sighting_is_of_the_view(others, needed, speck_size)
-}
-
-proof fn sighting_is_of_the_view(passes: [[Int]], needed: Int, speck_size: Int) {
-  require passes.size <= Size.max_items()
-
-  claim if read_passes(passes, needed, speck_size) returns sighting {
-    is_in_view(passes, speck_size, sighting.job)
-      and not has_conflict(passes, speck_size)
-      and sighting.pass_count == passes.count(pass => shows_a_job(pass, speck_size))
-  }
 }
 
 proof fn showing_ignores_direction(pass: [Int], speck_size: Int, job: [u8]) {
@@ -104,8 +55,10 @@ proof fn showing_ignores_direction(pass: [Int], speck_size: Int, job: [u8]) {
 
   claim pass_shows(pass.reversed(), speck_size, job) == pass_shows(pass, speck_size, job)
 
-  specks.cleaning_ignores_direction(pass, speck_size)
   stretch_ignores_direction(pass, job)
+
+  // The reversed pass is cleaned to the reverse of the cleaned one, which shows the same.
+  specks.cleaning_ignores_direction(pass, speck_size)
   stretch_ignores_direction(specks.cleaned(pass, speck_size), job)
 }
 
@@ -131,10 +84,7 @@ pub proof fn clean_label_is_shown(
     scaled_drawing(code.widths, plan + [checksum(plan)], code.module_dots, pass[from..to], ticks)
     drawing_decodes(pass[from..to], plan, job, module)
     ends_of_drawing(pass[from..to], plan + [checksum(plan)], module)
-    prove pass[from..to][..6] == pass[from..from + 6]
-    prove pass[from..to][to - from - 6..] == pass[to - 6..to]
     prove pass[from - 1] >= 10 * module and pass[to] >= 10 * module
-    prove is_between_margins(pass, from, to)
     prove has_stretch_for(pass, job)
     showing_ignores_direction(pass, speck_size, job)
   }
