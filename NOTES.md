@@ -1,7 +1,7 @@
 # Notes
 
 ## Open questions about the spec
-- **Should rule 9 cover raw passes too?** It holds for `decode`, which is given a whole code. But a symbol that keeps its three bars can be worn so thin that a 7-module gap opens in it, and a blot on the next bar can then pass for a start. `decode` refuses polo-0090 with that damage, while a pass across it shows 79767913990090, since all that's beyond a margin is ignored. The ticket says that damage which every pass sees alike can still give another job, so I followed it, and rule 9 now says that it's about `decode`. One pass that misses the damage makes it a conflict.
+- **Should an offset that's too large be refused?** The ticket allows any offset, but a large one would take the code into its margin or off the label, against rule 4. So the code goes as far as it can and stops, 10 modules from the edge: `42 20000 125 0 15` gives margins of 48 and 20, as 14 does. It may then be nearer the pin hole than the shop asked, and only the returned margins show that. A refusal would be plainer, but rules 4 and 11 would have to change: `42 16000 125 250 3` asks for 132 dots, and on 132 dots there's no room to move at all.
 
 ## Rules that must always hold
 1. A label scans back as exactly the job code that it was made for.
@@ -19,12 +19,15 @@
 13. Reversing any pass, or putting good passes in another order, never changes the answer.
 14. A pass across a clean label that's printed here, margins included, shows its job, whatever lies beyond the margins and whatever the speck size.
 15. The time to read passes grows in proportion to the number of widths, whatever they are.
+16. An offset moves the code by exactly that many dots, right if it's positive and left if it's negative, unless rule 4's margins stop it sooner. With zero, the code is in the middle.
+17. An offset never changes the widths of the bars and spaces, whether a job is refused, or why.
+18. The margins and the widths add up to the label's whole dots.
 
 ## Other rules
 - Dot size is the width of one printer dot, in the label's unit.
 - Job codes are ASCII only.
 - The bars are as wide as the label allows, with no upper limit. For a smaller code, pass a narrower label.
-- A part of a dot at the label's edge is left unused, and an odd spare dot goes to the right margin.
+- A part of a dot at the label's edge is left unused, and an odd spare dot goes to the right margin before the offset is applied.
 - Where plans tie, the planner stays in the set that it's in, and otherwise prefers B, then C, then A.
 - A scan is refused if it spells nothing, or has any of FNC1 to FNC4, as GS1 shipping labels do.
 - A scan is refused if it seems to have a start and a stop from both ends, since it could spell a different job from each.
