@@ -15,8 +15,15 @@ import ./specks
 export const margin_modules = 10
 
 // A label's printable width, the width of one printer dot, and the narrowest bar or space that the
-// shop will accept, or 0 for no limit. All are in any one unit, such as micrometres.
-pub data Label { width: Int, dot_size: Int, narrowest_bar: Int = 0 }
+// shop will accept, or 0 for no limit. Those three are in any one unit, such as micrometres.
+pub data Label {
+  width: Int,
+  dot_size: Int,
+  narrowest_bar: Int = 0,
+  // How many dots to move the code to the right of the middle, or to the left if it's negative.
+  // The code stops short if it would lose some of the margin that it needs.
+  offset: Int = 0,
+}
 
 // One row across a label, in dots. The margins and the widths add up to all of its whole dots.
 pub data Barcode {
@@ -38,12 +45,13 @@ pub type EncodeError =
   // that's more than a signed 64-bit integer holds, it's the largest that does.
   | too_wide(Int)
 
-// Makes the barcode for a job code, with the fewest symbols and then the widest bars that fit, in
-// the middle of the label.
+// Makes the barcode for a job code, with the fewest symbols and then the widest bars that fit. It's
+// moved from the middle of the label by the offset, as far as its margins allow.
 export fn encode(job: [u8], label: Label) -> Barcode fails EncodeError {
   // The bars are a shortest spelling of the job, then its check symbol and a stop.
   claim if succeeds { is_code_for(job, planner.plan(job), result) }
   claim if succeeds { fills(result, label.width / label.dot_size) }
+  claim if succeeds { is_placed(result, label.offset) }
 
   // No bar or space is too fine for the shop's scanner.
   claim if succeeds {
@@ -69,7 +77,7 @@ export fn encode(job: [u8], label: Label) -> Barcode fails EncodeError {
 
   var symbols = planner.plan(job)
   symbols.push(check_symbol(symbols))
-  code = fit(symbols, label.width / label.dot_size)
+  code = fit(symbols, label.width / label.dot_size, label.offset)
 
   // The module is the whole quotient, so one more dot is too many.
   proof fits_by_division(symbols.size - 1, code.module_dots + 1, label)
@@ -129,13 +137,22 @@ spec fn is_code_for(job: [u8], symbols: [Symbol], code: Barcode) -> Bool {
     and bars.is_drawing(code.widths, symbols + [checksum(symbols)], code.module_dots)
 }
 
-// Whether the row covers just the label's dots, with both margins, and is centered.
+// Whether the row covers just the label's dots, with both margins.
 spec fn fills(code: Barcode, label_dots: Int) -> Bool {
   code.module_dots >= 1
     and (every width in code.widths { width > 0 })
     and code.left_margin >= 10 * code.module_dots
-    and code.left_margin <= code.right_margin <= code.left_margin + 1
+    and code.right_margin >= 10 * code.module_dots
     and code.left_margin + code.widths.sum() + code.right_margin == label_dots
+}
+
+// Whether the code is `offset` dots right of the middle, or else has stopped on its way there at
+// the least margin. In the middle, an odd spare dot is on the right.
+spec fn is_placed(code: Barcode, offset: Int) -> Bool {
+  moved = code.left_margin - (code.left_margin + code.right_margin) / 2
+  moved == offset
+    or (0 <= moved < offset and code.right_margin == 10 * code.module_dots)
+    or (offset < moved <= 0 and code.left_margin == 10 * code.module_dots)
 }
 
 // Whether the label has room for so many symbols, a check symbol, a stop and both margins.
@@ -160,10 +177,11 @@ fn modules_needed(symbol_count: Size) -> Int {
   symbol_count * bars.symbol_modules + bars.stop_modules + 2 * margin_modules
 }
 
-fn fit(symbols: [Symbol], label_dots: Int) -> Barcode {
+fn fit(symbols: [Symbol], label_dots: Int, offset: Int) -> Barcode {
   proved require dots_needed(symbols.size) <= label_dots
 
   claim fills(result, label_dots)
+  claim is_placed(result, offset)
   claim dots_needed(symbols.size) * (result.module_dots + 1) > label_dots
   claim bars.is_drawing(result.widths, symbols, result.module_dots)
   claim every width in result.widths { width >= label_dots / dots_needed(symbols.size) }
@@ -172,10 +190,16 @@ fn fit(symbols: [Symbol], label_dots: Int) -> Barcode {
   code_modules = needed_modules - 2 * margin_modules
   module_dots = label_dots / needed_modules
   blank_dots = label_dots - code_modules * module_dots
+  centered_left = blank_dots / 2
+  centered_right = blank_dots - centered_left
+
+  // A code that fits is always printed, and with both margins, so it can only move into spare dots.
+  least_margin = margin_modules * module_dots
+  moved = offset.clamp(least_margin - centered_left, centered_right - least_margin)
   Barcode {
-    left_margin: blank_dots / 2,
+    left_margin: centered_left + moved,
     widths: bars.draw(symbols, module_dots),
-    right_margin: blank_dots - blank_dots / 2,
+    right_margin: centered_right - moved,
     module_dots,
   }
 }
