@@ -106,7 +106,7 @@ test "a job that only shows when its pass is cleaned is a conflict too" {
 }
 
 // The start symbol is worn down to three slivers, a gap that's wide enough for a margin, and a blot
-// on the next bar, which makes that symbol look like start C. See the open question in NOTES.md.
+// on the next bar, which makes that symbol look like start C. README.md gives this limit.
 test "damage that makes a margin within a code can give another job, if every pass sees it" {
   clean = encode("polo-0090", Label { width: 1430, dot_size: 1 }).widths
   worn = [4, 4, 4, 4, 4, 79, 21] + clean[7..]
