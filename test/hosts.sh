@@ -30,7 +30,7 @@ expect 1 "byte 4 of the job code isn't ASCII" dist/label print café 20000 125
 expect 1 "the label's width and dot size have to be positive" dist/label print 42 20000 0
 expect 2 "'2cm' isn't a whole number that fits in 64 bits" dist/label print 42 2cm 125
 
-# The narrowest bar is an optional last argument.
+# The narrowest bar is optional.
 most=9223372036854775807
 unlimited=$(dist/label print 42 20000 125)
 expect 0 "$unlimited" dist/label print 42 20000 125 0
@@ -42,10 +42,33 @@ expect 1 "the narrowest bar can't be negative" dist/label print 42 20000 125 -1
 expect 1 "the label's width and dot size have to be positive" dist/label print 42 0 125 -1
 expect 1 "the label's width and dot size have to be positive" dist/label print 42 20000 0 -1
 expect 2 "'0.2mm' isn't a whole number that fits in 64 bits" dist/label print 42 20000 125 0.2mm
-usage="usage: label print JOB LABEL_WIDTH DOT_SIZE [NARROWEST_BAR]
+usage="usage: label print JOB LABEL_WIDTH DOT_SIZE [NARROWEST_BAR [OFFSET]]
        label scan < WIDTHS
        label read PASSES_NEEDED [SPECK_SIZE] < PASSES"
-expect 2 "$usage" dist/label print 42 20000 125 250 1
+
+# expect_moved MARGINS JOB LABEL_WIDTH DOT_SIZE NARROWEST_BAR OFFSET. The widths are as with no offset.
+expect_moved() {
+  margins=$1
+  shift
+  expect 0 "$margins
+$(dist/label print "$1" "$2" "$3" "$4" | tail -n 1)" dist/label print "$@"
+}
+
+expect 0 "$unlimited" dist/label print 42 20000 125 0 0
+expect_moved "margins 39 and 29 dots, module 2" 42 20000 125 0 5
+expect_moved "margins 26 and 42 dots, module 2" 42 20000 125 0 -8
+expect_moved "margins 35 and 34 dots, module 2" 42 20125 125 0 1
+expect_moved "margins 33 and 36 dots, module 2" 42 20125 125 0 -1
+expect_moved "margins 58 and 82 dots, module 4" TEE-1234 50000 85 250 -12
+expect 1 "the code needs a label 132 dots wide" dist/label print 42 16000 125 250 3
+expect 1 "the narrowest bar can't be negative" dist/label print 42 20000 125 -1 3
+expect 2 "'1.5' isn't a whole number that fits in 64 bits" dist/label print 42 20000 125 0 1.5
+expect 2 "$usage" dist/label print 42 20000 125 0 5 1
+
+# A code that's moved too far stops at its margin.
+expect_moved "margins 48 and 20 dots, module 2" 42 20000 125 0 $most
+expect_moved "margins 20 and 48 dots, module 2" 42 20000 125 0 -9223372036854775808
+expect_moved "margins 20 and 20 dots, module 2" 42 16500 125 250 3
 
 widths=$(dist/label print TEE-20270106-xl 50000 125 | tail -n 1)
 expect 0 TEE-20270106-xl scan "$widths"
@@ -102,6 +125,10 @@ expect 1 "more than one job is in view" read_lines 1 "100 $p 70 $q 100"
 for bad in "100 $p" "100 0 100" -1 "$most 1 0"; do
   expect 1 "pass 3 isn't a valid sweep" read_lines 1 "$usual" "" "100 $q 100" "$bad"
 done
+
+moved_widths=$(dist/label print TEE-1234 50000 85 250 -12 | tail -n 1)
+expect 0 "1 of 1 passes
+TEE-1234" read_lines 1 "58 $moved_widths 82"
 
 # The speck size is 0 unless it's given.
 expect 0 "1 of 1 passes

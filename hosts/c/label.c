@@ -1,6 +1,6 @@
 // A small caller, with standard output for its printer and standard input for its scanner.
 //
-//   label print JOB LABEL_WIDTH DOT_SIZE [NARROWEST_BAR]
+//   label print JOB LABEL_WIDTH DOT_SIZE [NARROWEST_BAR [OFFSET]]
 //     prints the margins on one line, and the widths on the next
 //   label scan
 //     reads measured widths, and prints the job code
@@ -89,10 +89,12 @@ static void report_pass_error(shirtcode_PassError error, int64_t passes_needed) 
   }
 }
 
-static int print_label(const char *job, const char *width, const char *dot_size, const char *narrowest_bar) {
+static int print_label(const char *job, const char *width, const char *dot_size, const char *narrowest_bar,
+                       const char *offset) {
   shirtcode_Label label = {0};
   if (!parse_number(width, &label.width) || !parse_number(dot_size, &label.dot_size)) return BAD_USAGE;
   if (!parse_number(narrowest_bar, &label.narrowest_bar)) return BAD_USAGE;
+  if (!parse_number(offset, &label.offset)) return BAD_USAGE;
 
   shirtcode_Bytes bytes = {.data = (const uint8_t *)job, .size = strlen(job)};
   shirtcode_BarcodeOrEncodeError result = shirtcode_encode(bytes, &label);
@@ -223,14 +225,14 @@ static int read_label(const char *needed, const char *speck) {
 }
 
 static int run(int argc, char **argv) {
-  if ((argc == 5 || argc == 6) && strcmp(argv[1], "print") == 0) {
-    return print_label(argv[2], argv[3], argv[4], argc == 6 ? argv[5] : "0");
+  if (argc >= 5 && argc <= 7 && strcmp(argv[1], "print") == 0) {
+    return print_label(argv[2], argv[3], argv[4], argc >= 6 ? argv[5] : "0", argc == 7 ? argv[6] : "0");
   }
   if (argc == 2 && strcmp(argv[1], "scan") == 0) return scan_label();
   if ((argc == 3 || argc == 4) && strcmp(argv[1], "read") == 0) {
     return read_label(argv[2], argc == 4 ? argv[3] : "0");
   }
-  fputs("usage: label print JOB LABEL_WIDTH DOT_SIZE [NARROWEST_BAR]\n"
+  fputs("usage: label print JOB LABEL_WIDTH DOT_SIZE [NARROWEST_BAR [OFFSET]]\n"
         "       label scan < WIDTHS\n"
         "       label read PASSES_NEEDED [SPECK_SIZE] < PASSES\n",
         stderr);

@@ -77,7 +77,11 @@ static void test_job_of_size(size_t size) {
   uint8_t *job = malloc(size);
   EXPECT(job);
   for (size_t i = 0; i < size; i++) job[i] = i % 128;
-  expect_round_trip((shirtcode_Bytes){job, size}, (shirtcode_Label){.width = INT64_MAX, .dot_size = 125});
+  int64_t offsets[] = {0, INT64_MIN, INT64_MAX};
+  for (size_t i = 0; i < 3; i++) {
+    expect_round_trip((shirtcode_Bytes){job, size},
+                      (shirtcode_Label){.width = INT64_MAX, .dot_size = 125, .offset = offsets[i]});
+  }
   free(job);
 }
 
