@@ -1,4 +1,4 @@
-// The rules about fitting a code to a label, under the shop's limit on the narrowest bar.
+// The rules about fitting a code to a label, under a limit on the narrowest bar and an offset.
 
 part of shirtcode
 
@@ -22,6 +22,19 @@ pub proof fn limit_changes_no_code(job: [u8], label: Label) {
   claim if encode(job, label) returns code {
     encode(job, Label { ..label, narrowest_bar: 0 }) == code
   }
+}
+
+// An offset only moves a code. The job gets the bars that it would with none, or the same refusal.
+pub proof fn offset_changes_only_margins(job: [u8], label: Label) {
+  spec centered = Label { ..label, offset: 0 }
+
+  claim if encode(job, centered) returns code {
+    encode(job, label) returns moved
+      and moved.widths == code.widths
+      and moved.module_dots == code.module_dots
+  }
+
+  claim if encode(job, centered) fails error { encode(job, label) fails other and other == error }
 }
 
 // The code divides where its claims multiply, and the two agree.
