@@ -2,7 +2,7 @@
 
 A library for C programs that writes job codes as Code 128 barcodes, and reads scans of them back. Your program keeps the printer and the scanner.
 
-- `shirtcode_encode` takes an ASCII job code, a label's width, the size of a printer dot and, if you like, the narrowest bar that you'll accept, all in any one unit. It returns a left margin, the widths of the bars and spaces, and a right margin, all in dots.
+- `shirtcode_encode` takes an ASCII job code, a label's width, the size of a printer dot and, if you like, the narrowest bar that you'll accept, all in any one unit. An offset in dots can move the code from the middle of the label. It returns a left margin, the widths of the bars and spaces, and a right margin, all in dots.
 - `shirtcode_decode` takes the measured widths from the first bar to the last, without the margins, as whole numbers in any one unit and in either direction. It returns the job code.
 - `shirtcode_read_passes` takes any number of the scanner's raw passes, with their margins, cloth and lint, how many have to agree, and a speck size. It returns the job code, and how many passes showed it.
 
@@ -48,6 +48,21 @@ int main(void) {
 To refuse bars that are too fine for your scanner, add a limit to the label, as in `.narrowest_bar = 250`. Zero means no limit, and is what an initializer that leaves it out gives. If you fill in a label field by field, set this one too.
 
 The *least module* is the fewest whole dots that are at least as wide as the limit, and is never under one dot. A job that doesn't fit at the least module is refused as `too_wide`, with the fewest dots across a label that would take it, or `INT64_MAX` if it needs more than that.
+
+## Move the code
+To keep the code away from a pin hole, add an offset to the label, as in `.offset = 5`. It's in printer dots, and may be any signed 64-bit integer. A positive one moves the code to the right, and a negative one to the left. Zero leaves it in the middle, and is what an initializer that leaves it out gives. If you fill in a label field by field, set this one too.
+
+`label print JOB LABEL_WIDTH DOT_SIZE [NARROWEST_BAR [OFFSET]]` takes it last:
+```sh
+dist/label print 42 20000 125 0 5
+# margins 39 and 29 dots, module 2
+# 4 2 2 4 6 4 2 2 4 2 6 6 2 6 4 2 6 2 4 6 6 2 2 2 4
+
+dist/label print 42 20000 125 0 -100
+# margins 20 and 48 dots, module 2
+# 4 2 2 4 6 4 2 2 4 2 6 6 2 6 4 2 6 2 4 6 6 2 2 2 4
+```
+**The code may move less than you ask.** It stops when the margin ahead is down to the 10 modules that Code 128 needs, so the second one here moved 14 dots, and not 100. An offset never makes the bars narrower or gets a job refused. The room to move depends on the job as well as the label, and may be none, so if the code has to clear a hole, check the returned margin on that side before you print.
 
 ## Read raw passes
 A *pass* is the widths of all that one sweep saw, light and dark in turn. It begins and ends with light. Those two widths may be zero, the rest are positive, and their sum fits in a signed 64-bit integer.
@@ -96,7 +111,9 @@ To choose the two settings:
 Of writing:
 - No run of symbols spells the job code in fewer, whatever switches and shifts it uses.
 - Each width is its entry in the pattern table times one whole number of dots.
-- Each margin is at least 10 modules, where a module is the narrowest bar's width. The code is centered, and with its margins it covers exactly the label's whole dots.
+- Each margin is at least 10 modules, where a module is the narrowest bar's width. With its margins, the code covers exactly the label's whole dots.
+- The code is exactly its offset from the middle, or else has stopped on its way there with a margin of just 10 modules ahead. So with an offset of zero it's centered, with any odd dot on the right.
+- Whatever the offset, a job gets the same widths and module as with none, or the same refusal.
 - The module is the widest that fits: with one more dot, the code and its margins would run off the label.
 - No bar or space is narrower than the limit. A job that's accepted under a limit gets the same code as with none.
 - On a label with a positive width and dot size, and a limit that isn't negative, an ASCII job that isn't empty is refused exactly when it wouldn't fit with its margins at the least module. Any other job or label is refused. A refusal gives the first reason that applies, with the right position or number of dots.
@@ -153,6 +170,6 @@ Of all three:
 | planner.stet | Where to switch and shift |
 | bars.stet | The pattern table, and drawing |
 | measure.stet | Recognizing a symbol from measured widths |
-| proofs/ | The longer proofs. The rules about the narrowest bar and label stock are in fitting.stet, those about scanning back in shirtcode.stet, the limits on a print in tolerance.stet, the rules about a smudge in smudge.stet, and those about the direction and order of passes and a clean label in sweeps.stet |
+| proofs/ | The longer proofs. The rules about the narrowest bar, label stock and the offset are in fitting.stet, those about scanning back in shirtcode.stet, the limits on a print in tolerance.stet, the rules about a smudge in smudge.stet, and those about the direction and order of passes and a clean label in sweeps.stet |
 | hosts/c/ | The small caller, and the tests in C |
 | test/ | Scripts that run the tests in C and this page's examples |
