@@ -112,7 +112,7 @@ Of writing:
 - No run of symbols spells the job code in fewer, whatever switches and shifts it uses.
 - Each width is its entry in the pattern table times one whole number of dots.
 - Each margin is at least 10 modules, where a module is the narrowest bar's width. With its margins, the code covers exactly the label's whole dots.
-- The code is exactly its offset from the middle, or else has stopped on its way there with a margin of just 10 modules ahead. So with an offset of zero it's centered, with any odd dot on the right.
+- The code moves from the middle by exactly its offset, unless the margin ahead gets down to 10 modules first, where it stops. With an offset of zero it's centered, with any odd dot on the right.
 - Whatever the offset, a job gets the same widths and module as with none, or the same refusal.
 - The module is the widest that fits: with one more dot, the code and its margins would run off the label.
 - No bar or space is narrower than the limit. A job that's accepted under a limit gets the same code as with none.
@@ -120,13 +120,13 @@ Of writing:
 - With the same dot size and limit, a job that's refused as too wide is refused on any label of fewer dots than the refusal gives. It's accepted on any label of that many or more, unless the number is `INT64_MAX`.
 - Checking whether a job fits takes no memory, however long it is.
 
-Of reading:
+Of reading with `decode`:
 - The widths that `encode` returns decode to the same job code, from either end.
 - Another writer's code is read too, from either end, whatever sets, switches and shifts it uses to spell a job code.
-- Any such code is still read if every edge is up to an eighth of a module out, and ink has also spread or shrunk the bars by less than a third of a module. With steadier edges the spread may be more: it and twice the edges' error have to come to less than 7/12 of a module. The module needn't be a whole number of the scanner's units, and may be 7% wider in one symbol than in its neighbor.
+- Any such code is still read if every edge is up to an eighth of a module out, and ink has also made the bars wider or narrower by less than a third of a module. With steadier edges the ink may do more, as long as that change plus twice the edges' error is under 7/12 of a module. The module needn't be a whole number of the scanner's units, and may be 7% wider in one symbol than in its neighbor.
 - A scan is refused if a symbol is wider than the one beside it by an eighth or more, since a smudge may have moved the edge between them.
-- If the six widths of one symbol in a readable print become anything else, it's refused or gives the same job code, and never another. That leaves out the stop, and every 103rd symbol after the start, to which Code 128's check gives no weight.
-- That's so even if a smudge within the symbol joins the space before it or the bar after it, as long as no other edge is out and the scanner's speed is steady.
+- If a print is within those limits on ink and edges, and then one symbol's six widths become anything else, it's refused or gives the same job code. That isn't proved of the stop, or of every 103rd symbol after the start, which Code 128's check ignores.
+- The same holds if a smudge on that symbol also joins the space before it or the bar after it, as long as the symbol still has three bars, no other edge is out and the scanner's speed is steady.
 - Any list of widths gives the same job code, or the same refusal, when it's reversed.
 - `decode` returns a job code exactly when, from one end, the widths count as symbols that spell it, the right check symbol and a stop. The exceptions are an empty code, a scan with such uneven symbols, and one that has a start and a stop from both ends, which are always refused. A refusal gives the first reason that applies, and the first symbol that's unreadable.
 - Six widths are recognized as a symbol exactly when they meet a rule that's stated apart from the code: each two neighbors among the first five round to the pattern's modules, and the three bars together are within 1.75 modules of its bars. So no widths count as two symbols. For the stop, the last space and bar also round to 3 modules.
@@ -134,8 +134,8 @@ Of reading:
 Of raw passes:
 - A job is given exactly when the settings and passes are valid, enough passes each show it, and none shows another. The count is of the passes that show it. No stretch that `decode` would read between margins is missed, in a pass as it's given or cleaned.
 - A refusal gives the first reason that applies, with the first bad pass or the right count.
-- Reversing any of the passes, or putting good passes in another order, never changes the answer.
-- A valid pass across a label from `encode`, margins included, shows its job in either direction, whatever lies beyond the margins and whatever the speck size. That's for exact widths, at any whole number of the scanner's units to a dot.
+- Reversing any of the passes never changes the answer. Nor does their order, if they're all valid.
+- A valid pass across a label from `encode`, margins included, shows its job in either direction, whatever lies beyond the margins and whatever the speck size. That's for exact widths, at any whole number of the scanner's units to a dot. The call still refuses if another job is shown too.
 
 Of all three:
 - No input makes a call panic or loop forever.
@@ -145,14 +145,16 @@ Of all three:
 - A print that's worse than the limits above may be refused. The only check is Code 128's own, so three kinds of damage can still give another job code:
   1. Two or more symbols are misread. About 1 in 100 scans with two misread symbols passes the check. The proofs don't rule that out for one smudge that covers parts of two symbols, adds or removes bars, or joins a neighbor whose own edges are out.
   2. The 103rd symbol after the start is misread, or the 206th and so on. That takes a job of about 70 characters or more.
-  3. The start symbol is rubbed off, but for a blot that touches the next bar. The label for polo-0090 then reads as 79767913990090. In a raw pass, slivers of the symbol may be left too, if the gap after them is wide enough for a margin. The same can happen to a later symbol, though the rest of the code then has to pass the check by chance.
-- They cover the Stet code, and not the generated C interface or the caller in hosts/c/.
+  3. The start symbol is rubbed off, but for a blot that touches the next bar. The label for polo-0090 then reads as 79767913990090. In a raw pass, slivers of the symbol may be left too, if the gap after them is wide enough for a margin. The same can happen to a later symbol. Either way, what's left has to pass the check by chance, which about 1 in 100 do.
+- **An undamaged label can give another job if the sweep misses its beginning,** as a slanted one may. The first symbol that it meets can look like a start, and TEE-240000 can then read as 0000. That's rare, but `decode` can't catch it, and `read_passes` only does if another pass shows the right job or too few agree. So ask for at least 2 passes.
+- The proofs cover the Stet code, and not the generated C interface or the caller in hosts/c/.
 - The two rules about damage to one symbol are proved of `decode`, and not of `read_passes`, which may find a shorter code within a damaged one.
 - `decode` isn't given the margins, so your scanner has to see that they're blank. `read_passes` checks them itself.
 - Running out of memory ends the process, unless the call is inside `shirtcode_TRY`. That's only tested.
 
 ## What's only tested
 - Which plan is chosen where several are shortest.
+- That cleaning a pass mends a hairline or lint, by a few examples.
 - A scanner whose speed changes within a symbol, and a smudge that adds bars, by one example each.
 - That the pattern table, the character sets and the check symbol are Code 128's. They were written without a copy of the standard, and are tested against the table's own regularities, a second spelling of it and two well-known codes. The rule for inexact widths hasn't been compared with the standard's either. No real printer or scanner has been tried.
 - That `encode` checks the fit before it takes any memory, so that a job that's far too long is just refused.
