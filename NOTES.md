@@ -32,7 +32,7 @@
 - A scan is refused if it spells nothing, or has any of FNC1 to FNC4, as GS1 shipping labels do.
 - A scan is refused if it seems to have a start and a stop from both ends, since it could spell a different job from each.
 - A scan is refused if neighboring symbols differ in width by an eighth. A rescan costs less than a spoiled shirt.
-- Code 128's own check is enough for one scan, so a job code has no check digit or fixed form. README.md gives the three kinds of damage that can still give another job.
+- Code 128's own check is enough for one scan, so a job code has no check digit or fixed form. Damage, such as a fold, can still give another job. README.md gives some of the ways, and leaves it to the shop to refuse a job of the wrong length or one that it doesn't know.
 - Code 128's check symbol gives no weight to every 103rd symbol, so in a code that long it can't catch a misreading of that one.
 - `label read` takes a line of nothing but white space as blank. Blank lines aren't counted, in "2 of 3 passes" or in a bad pass's number, which starts at 1.
 - `label read` reads all of its input before it judges any, so a word that isn't a whole number of 64 bits comes before every refusal.

@@ -105,7 +105,17 @@ To choose the two settings:
 
 **Any other plain Code 128 label in view is a conflict,** such as a second shirt's or a supplier's, since the library can't tell it from a job's. The call then refuses, however many passes agree, so cover that label or take it away.
 
-**Damage that every pass sees alike can still give another job,** such as a streak down the label's whole height. Agreement only catches damage that some pass misses. The kinds are under "Where the proofs stop".
+**Damage that every pass sees alike can still give another job,** such as a streak or a fold down the label's whole height. Agreement only catches damage that some pass misses. Some kinds are under "Where the proofs stop".
+
+## Check the job that's read
+**A damaged label can read as another job.** Here the `cut` stands for a fold that hides the "00" of TEE-123400:
+```sh
+dist/label print TEE-123400 200 1 | tail -n 1 | cut -d' ' -f1-48,55- | dist/label scan
+# TEE-1234
+```
+What's left is exactly the code for TEE-1234, so no reader could tell. More passes don't help, since each of them sees the same fold.
+
+**So keep all of your job codes to one length, and have your program refuse a job of another length, or one that it doesn't know.** The library checks neither. It's still possible for damage to give a job of the right length that's in use too.
 
 ## What's proved
 Of writing:
@@ -142,10 +152,11 @@ Of all three:
 
 ## Where the proofs stop
 - They take three things as the meaning of Code 128: the pattern table, what symbols spell (`sets.reading`) with the check symbol's formula, and which widths count as a pattern (`measure.counts_as`). For raw passes, they also take what a margin is (`is_between_margins`) and what cleaning does (`specks.cleaned`). A mistake in those could leave every proof true.
-- A print that's worse than the limits above may be refused. The only check is Code 128's own, so three kinds of damage can still give another job code:
+- A print that's worse than the limits above may be refused. The only check is Code 128's own, so damage can still give another job code. These are some of the ways, and there may be others:
   1. Two or more symbols are misread. About 1 in 100 scans with two misread symbols passes the check. The proofs don't rule that out for one smudge that covers parts of two symbols, adds or removes bars, or joins a neighbor whose own edges are out.
   2. The 103rd symbol after the start is misread, or the 206th and so on. That takes a job of about 70 characters or more.
   3. The start symbol is rubbed off, but for a blot that touches the next bar. The label for polo-0090 then reads as 79767913990090. In a raw pass, slivers of the symbol may be left too, if the gap after them is wide enough for a margin. The same can happen to a later symbol. Either way, what's left has to pass the check by chance, which about 1 in 100 do.
+  4. A fold hides one or more whole symbols, as when TEE-123400 reads as TEE-1234. Losing a last "00" that's packed as one symbol always passes the check, since that symbol adds nothing to it. Other losses pass by chance. More passes don't help, so see "Check the job that's read".
 - **An undamaged label can give another job if the sweep misses its beginning,** as a slanted one may. The first symbol that it meets can look like a start, and TEE-240000 can then read as 0000. That's rare, but `decode` can't catch it, and `read_passes` only does if another pass shows the right job or too few agree. So ask for at least 2 passes.
 - The proofs cover the Stet code, and not the generated C interface or the caller in hosts/c/.
 - The two rules about damage to one symbol are proved of `decode`, and not of `read_passes`, which may find a shorter code within a damaged one.
@@ -154,6 +165,7 @@ Of all three:
 
 ## What's only tested
 - Which plan is chosen where several are shortest.
+- That losing a last "00" passes the check, on generated codes.
 - That cleaning a pass mends a hairline or lint, by a few examples.
 - A scanner whose speed changes within a symbol, and a smudge that adds bars, by one example each.
 - That the pattern table, the character sets and the check symbol are Code 128's. They were written without a copy of the standard, and are tested against the table's own regularities, a second spelling of it and two well-known codes. The rule for inexact widths hasn't been compared with the standard's either. No real printer or scanner has been tried.

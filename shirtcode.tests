@@ -374,6 +374,28 @@ test "in a long code, only a misreading of every 103rd symbol gets past the chec
   }
 }
 
+// What's left is another job's own code, so no reader could tell. README.md gives this limit.
+test "a fold that hides a whole symbol can give another job, however many passes agree" {
+  widths = encode("TEE-123400", dots(200)).widths
+  folded = copy widths[..48] + copy widths[54..]
+  expect folded == encode("TEE-1234", dots(200)).widths
+  expect decode(folded) == "TEE-1234".bytes
+
+  pass = [10] + folded + [10]
+  expect read_passes([pass[..], pass[..], pass[..]], 3, 0)
+    == Sighting { job: "TEE-1234".bytes, pass_count: 3 }
+}
+
+test "losing a last 00 that's packed as one symbol always passes the check" (
+  first: Choice,
+  rest: List<Choice>,
+) {
+  (symbols, job) = written_by_choice([first] + rest + [:in_c(0)])
+  var folded = drawn_with_check(symbols)
+  folded.remove_range(6 * symbols.size - 6, 6 * symbols.size)
+  expect decode(folded) == job[..job.size - 2]
+}
+
 test "a scan that's cut short is refused" {
   widths = encode("TEE-1234", dots(400)).widths
   for size in 0..widths.size {
