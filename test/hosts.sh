@@ -65,10 +65,32 @@ expect 1 "the narrowest bar can't be negative" dist/label print 42 20000 125 -1 
 expect 2 "'1.5' isn't a whole number that fits in 64 bits" dist/label print 42 20000 125 0 1.5
 expect 2 "$usage" dist/label print 42 20000 125 0 5 1
 
-# A code that's moved too far stops at its margin.
-expect_moved "margins 48 and 20 dots, module 2" 42 20000 125 0 $most
-expect_moved "margins 20 and 48 dots, module 2" 42 20000 125 0 -9223372036854775808
-expect_moved "margins 20 and 20 dots, module 2" 42 16500 125 250 3
+stdout_of() { "$@" 2> /dev/null; }
+stderr_of() { "$@" 2>&1 > /dev/null; }
+
+# expect_cut MOVE MARGINS JOB LABEL_WIDTH DOT_SIZE NARROWEST_BAR OFFSET
+expect_cut() {
+  move=$1 margins=$2
+  shift 2
+  expect 0 "$margins
+$(dist/label print "$1" "$2" "$3" "$4" | tail -n 1)" stdout_of dist/label print "$@"
+  expect 0 "the offset was cut from $5 to $move" stderr_of dist/label print "$@"
+}
+
+# A code that's moved too far stops at its margin, and the caller says so.
+expect_cut 2 "margins 34 and 30 dots, module 3" TEE-1234 50000 125 0 16
+expect_cut 2 "margins 34 and 30 dots, module 3" TEE-1234 50000 125 0 3
+expect_cut 14 "margins 48 and 20 dots, module 2" 42 20000 125 0 $most
+expect_cut -14 "margins 20 and 48 dots, module 2" 42 20000 125 0 -100
+expect_cut -14 "margins 20 and 48 dots, module 2" 42 20000 125 0 -9223372036854775808
+expect_cut 15 "margins 49 and 20 dots, module 2" 42 20125 125 0 99
+expect_cut -14 "margins 20 and 49 dots, module 2" 42 20125 125 0 -99
+expect_cut 0 "margins 20 and 20 dots, module 2" 42 16500 125 0 3
+expect_cut 0 "margins 20 and 20 dots, module 2" 42 16500 125 250 3
+
+# One that just reaches its margin wasn't cut.
+expect_moved "margins 34 and 30 dots, module 3" TEE-1234 50000 125 0 2
+expect_moved "margins 20 and 48 dots, module 2" 42 20000 125 0 -14
 
 widths=$(dist/label print TEE-20270106-xl 50000 125 | tail -n 1)
 expect 0 TEE-20270106-xl scan "$widths"
