@@ -92,6 +92,27 @@ expect_cut 0 "margins 20 and 20 dots, module 2" 42 16500 125 250 3
 expect_moved "margins 34 and 30 dots, module 3" TEE-1234 50000 125 0 2
 expect_moved "margins 20 and 48 dots, module 2" 42 20000 125 0 -14
 
+# check_offsets JOB DOTS. Each offset is either met in silence, or reported with how far the printed
+# code really is from the one with no offset.
+check_offsets() {
+  dist/label print "$1" "$2" 1 > dist/printed
+  read -r _ centered _ < dist/printed
+  for offset in -9223372036854775808 $(seq -5 5) $most; do
+    dist/label print "$1" "$2" 1 0 "$offset" > dist/printed 2> dist/said
+    read -r _ left _ < dist/printed
+    move=$((left - centered))
+    if [ "$move" != "$offset" ]; then echo "the offset was cut from $offset to $move"; fi |
+      diff -u - dist/said || { echo "from label print $1 $2 1 0 $offset"; exit 1; }
+  done
+}
+
+# These have modules of 1, 2 and 3 dots.
+for spare in $(seq 0 8); do
+  check_offsets 42 $((66 + spare))
+  check_offsets 42 $((132 + spare))
+  check_offsets TEE-1234 $((396 + spare))
+done
+
 widths=$(dist/label print TEE-20270106-xl 50000 125 | tail -n 1)
 expect 0 TEE-20270106-xl scan "$widths"
 expect 0 TEE-20270106-xl scan "$(printf '%s\n' $widths | tac)"
