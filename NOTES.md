@@ -1,7 +1,7 @@
 # Notes
 
 ## Open questions about the spec
-- **Should an offset that's too large be refused?** The ticket allows any offset, but a large one would take the code into its margin or off the label, against rule 4. So the code goes as far as it can and stops, 10 modules from the edge: `42 20000 125 0 15` gives margins of 48 and 20, as 14 does. It may then be nearer the pin hole than the shop asked, and only the returned margins show that. A refusal would be plainer, but rules 4 and 11 would have to change: `42 16000 125 250 3` asks for 132 dots, and on 132 dots there's no room to move at all.
+None.
 
 ## Rules that must always hold
 1. A label scans back as exactly the job code that it was made for.
@@ -22,6 +22,8 @@
 16. An offset moves the code by exactly that many dots, right if it's positive and left if it's negative, unless rule 4's margins stop it sooner. With zero, the code is in the middle.
 17. An offset never changes the widths of the bars and spaces, whether a job is refused, or why.
 18. The margins and the widths add up to the label's whole dots.
+19. The move that an accepted code reports is exactly its left margin less the left margin with no offset.
+20. That move differs from the offset only when the margin ahead is down to 10 modules, and `label print` says that the offset was cut exactly when the two differ.
 
 ## Other rules
 - Dot size is the width of one printer dot, in the label's unit.

@@ -21,7 +21,8 @@ pub data Label {
   dot_size: Int,
   narrowest_bar: Int = 0,
   // How many dots to move the code to the right of the middle, or to the left if it's negative.
-  // The code stops short if it would lose some of the margin that it needs.
+  // The code stops short if it would lose some of the margin that it needs, so compare this with
+  // its `moved_dots`.
   offset: Int = 0,
 }
 
@@ -33,6 +34,9 @@ pub data Barcode {
   right_margin: Int,
   // The width of the narrowest bar, which the others are multiples of.
   module_dots: Int,
+  // How far the code really is to the right of the middle, or to the left if it's negative. If this
+  // isn't the label's offset, the code has stopped short at its margin.
+  moved_dots: Int,
 }
 
 pub type EncodeError =
@@ -147,9 +151,11 @@ spec fn fills(code: Barcode, label_dots: Int) -> Bool {
 }
 
 // Whether the code is `offset` dots right of the middle, or else has stopped on its way there at
-// the least margin. In the middle, an odd spare dot is on the right.
+// the least margin, and says how far it got. In the middle, an odd spare dot is on the right.
 spec fn is_placed(code: Barcode, offset: Int) -> Bool {
   moved = code.left_margin - (code.left_margin + code.right_margin) / 2
+  if code.moved_dots != moved { return false }
+
   moved == offset
     or (0 <= moved < offset and code.right_margin == 10 * code.module_dots)
     or (offset < moved <= 0 and code.left_margin == 10 * code.module_dots)
@@ -195,12 +201,13 @@ fn fit(symbols: [Symbol], label_dots: Int, offset: Int) -> Barcode {
 
   // A code that fits is always printed, and with both margins, so it can only move into spare dots.
   least_margin = margin_modules * module_dots
-  moved = offset.clamp(least_margin - centered_left, centered_right - least_margin)
+  moved_dots = offset.clamp(least_margin - centered_left, centered_right - least_margin)
   Barcode {
-    left_margin: centered_left + moved,
+    left_margin: centered_left + moved_dots,
     widths: bars.draw(symbols, module_dots),
-    right_margin: centered_right - moved,
+    right_margin: centered_right - moved_dots,
     module_dots,
+    moved_dots,
   }
 }
 

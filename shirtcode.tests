@@ -18,6 +18,7 @@ test "a code is a start, the data, a check symbol and a stop" {
       + widths_of("421211 2331112"),
     right_margin: 10,
     module_dots: 1,
+    moved_dots: 0,
   }
 }
 
@@ -141,6 +142,7 @@ test "an offset moves the code by that many dots" {
     widths: widths_of("422464 224266 264262 4662224"),
     right_margin: 29,
     module_dots: 2,
+    moved_dots: 5,
   }
 
   expect margins_of_42(20000, -8) == (26, 42)
@@ -164,6 +166,20 @@ test "a code that's moved too far stops at its margin" {
 test "an odd spare dot lets the code go one dot further to the right" {
   expect margins_of_42(20125, each(15, 16)) == (49, 20)
   expect margins_of_42(20125, each(-14, -15)) == (20, 49)
+}
+
+fn move_of(job: Str, width: Int, offset: Int) -> Int {
+  encode(job, Label { width, dot_size: 125, offset }).moved_dots
+}
+
+test "a code says how far it really moved" {
+  offset = each(-14, 5, 0)
+  expect move_of("42", 20000, offset) == offset
+  expect move_of("42", 20000, each(-100, Int.min_value())) == -14
+  expect move_of("42", 20125, 99) == 15
+  expect move_of("42", 20125, -99) == -14
+  expect move_of("42", 16500, 3) == 0
+  expect move_of("TEE-1234", 50000, each(16, 3, 2)) == 2
 }
 
 test "the largest offsets don't overflow on the widest label" {
@@ -190,6 +206,7 @@ fn nudged(take code: Barcode, offset: Int) -> Barcode {
     if margin_ahead == 10 * code.module_dots { break }
     code.left_margin += offset.sign()
     code.right_margin -= offset.sign()
+    code.moved_dots += offset.sign()
   }
 
   code

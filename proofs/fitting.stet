@@ -37,6 +37,20 @@ pub proof fn offset_changes_only_margins(job: [u8], label: Label) {
   claim if encode(job, centered) fails error { encode(job, label) fails other and other == error }
 }
 
+// The shop is never told of a move that its code didn't make. The move is the one between the codes
+// with and without the offset, and is only cut when the margin ahead has nothing left to spare.
+pub proof fn reported_move_is_real(job: [u8], label: Label) {
+  claim if encode(job, label) returns code {
+    encode(job, Label { ..label, offset: 0 }) returns centered
+      and code.moved_dots == code.left_margin - centered.left_margin
+  }
+
+  claim if encode(job, label) returns code and code.moved_dots != label.offset {
+    margin_ahead = if label.offset > 0 { code.right_margin } else { code.left_margin }
+    label.offset != 0 and margin_ahead == 10 * code.module_dots
+  }
+}
+
 // The code divides where its claims multiply, and the two agree.
 proof fn fits_by_division(symbol_count: Int, module_dots: Int, label: Label) {
   require is_label(label), symbol_count >= 0

@@ -1,7 +1,7 @@
 // A small caller, with standard output for its printer and standard input for its scanner.
 //
 //   label print JOB LABEL_WIDTH DOT_SIZE [NARROWEST_BAR [OFFSET]]
-//     prints the margins on one line, and the widths on the next
+//     prints the margins on one line, and the widths on the next, and warns if the offset was cut
 //   label scan
 //     reads measured widths, and prints the job code
 //   label read PASSES_NEEDED [SPECK_SIZE]
@@ -104,6 +104,10 @@ static int print_label(const char *job, const char *width, const char *dot_size,
   }
 
   shirtcode_Barcode *code = &result.ok;
+  if (code->moved_dots != label.offset) {
+    fprintf(stderr, "the offset was cut from %" PRId64 " to %" PRId64 "\n", label.offset, code->moved_dots);
+  }
+
   printf("margins %" PRId64 " and %" PRId64 " dots, module %" PRId64 "\n", code->left_margin,
          code->right_margin, code->module_dots);
   for (size_t i = 0; i < code->widths.size; i++) printf(i ? " %" PRId64 : "%" PRId64, code->widths.data[i]);

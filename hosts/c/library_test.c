@@ -59,6 +59,7 @@ static void expect_round_trip(shirtcode_Bytes job, shirtcode_Label label) {
   EXPECT(dots == label.width / label.dot_size);
   EXPECT(made.ok.left_margin >= shirtcode_margin_modules * made.ok.module_dots);
   EXPECT(made.ok.right_margin >= shirtcode_margin_modules * made.ok.module_dots);
+  EXPECT(made.ok.moved_dots == made.ok.left_margin - (made.ok.left_margin + made.ok.right_margin) / 2);
 
   expect_scan(widths, job);
   expect_pass(made.ok, job);
