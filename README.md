@@ -2,7 +2,7 @@
 
 A library for C programs that writes job codes as Code 128 barcodes, and reads scans of them back. Your program keeps the printer and the scanner.
 
-- `shirtcode_encode` takes an ASCII job code, a label's width, the size of a printer dot and, if you like, the narrowest bar that you'll accept, all in any one unit. An offset in dots can move the code from the middle of the label. It returns a left margin, the widths of the bars and spaces, and a right margin, all in dots.
+- `shirtcode_encode` takes an ASCII job code, a label's width, the size of a printer dot and, if you like, the narrowest bar that you'll accept, all in any one unit. An offset in dots can move the code from the middle of the label. It returns a left margin, the widths of the bars and spaces, a right margin, and how far the code really moved, all in dots.
 - `shirtcode_decode` takes the measured widths from the first bar to the last, without the margins, as whole numbers in any one unit and in either direction. It returns the job code.
 - `shirtcode_read_passes` takes any number of the scanner's raw passes, with their margins, cloth and lint, how many have to agree, and a speck size. It returns the job code, and how many passes showed it.
 
@@ -59,10 +59,30 @@ dist/label print 42 20000 125 0 5
 # 4 2 2 4 6 4 2 2 4 2 6 6 2 6 4 2 6 2 4 6 6 2 2 2 4
 
 dist/label print 42 20000 125 0 -100
+# the offset was cut from -100 to -14
 # margins 20 and 48 dots, module 2
 # 4 2 2 4 6 4 2 2 4 2 6 6 2 6 4 2 6 2 4 6 6 2 2 2 4
 ```
-**The code may move less than you ask.** It stops when the margin ahead is down to the 10 modules that Code 128 needs, so the second one here moved 14 dots, and not 100. An offset never makes the bars narrower or gets a job refused. The room to move depends on the job as well as the label, and may be none, so if the code has to clear a hole, check the returned margin on that side before you print.
+**The code may move less than you ask.** It stops when the margin ahead is down to the 10 modules that Code 128 needs, so the second one here moved 14 dots, and not 100. An offset never makes the bars narrower or gets a job refused. The room to move depends on the job as well as the label, and may be none.
+
+When an offset is cut, `label print` writes that line on standard error, and still prints the code and exits with 0. In your own program, **check `moved_dots` before you print.** It's how far the code really moved from the middle, positive to the right and negative to the left:
+```c
+#include <stdio.h>
+#include "shirtcode.h"
+
+int main(void) {
+  shirtcode_Bytes job = {.data = (const uint8_t *)"TEE-1234", .size = 8};
+  shirtcode_Label label = {.width = 50000, .dot_size = 125, .offset = 16};
+  shirtcode_BarcodeOrEncodeError made = shirtcode_encode(job, &label);
+  if (made.kind != shirtcode_BarcodeOrEncodeError_ok) return 1;
+
+  if (made.ok.moved_dots != label.offset) {
+    // The code may not clear the hole. Here it moves 2 dots, and not 16.
+    printf("it only moved %lld dots", (long long)made.ok.moved_dots);
+  }
+  shirtcode_drop_Barcode(&made.ok);
+}
+```
 
 ## Read raw passes
 A *pass* is the widths of all that one sweep saw, light and dark in turn. It begins and ends with light. Those two widths may be zero, the rest are positive, and their sum fits in a signed 64-bit integer.
@@ -123,6 +143,7 @@ Of writing:
 - Each width is its entry in the pattern table times one whole number of dots.
 - Each margin is at least 10 modules, where a module is the narrowest bar's width. With its margins, the code covers exactly the label's whole dots.
 - The code moves from the middle by exactly its offset, unless the margin ahead gets down to 10 modules first, where it stops. With an offset of zero it's centered, with any odd dot on the right.
+- The move that a code reports is exactly its left margin less the left margin with no offset. It differs from the offset only when the margin ahead is down to 10 modules.
 - Whatever the offset, a job gets the same widths and module as with none, or the same refusal.
 - The module is the widest that fits: with one more dot, the code and its margins would run off the label.
 - No bar or space is narrower than the limit. A job that's accepted under a limit gets the same code as with none.
@@ -171,6 +192,7 @@ Of all three:
 - That the pattern table, the character sets and the check symbol are Code 128's. They were written without a copy of the standard, and are tested against the table's own regularities, a second spelling of it and two well-known codes. The rule for inexact widths hasn't been compared with the standard's either. No real printer or scanner has been tried.
 - That `encode` checks the fit before it takes any memory, so that a job that's far too long is just refused.
 - That the time for `read_passes` grows in proportion to the number of widths. Passes of three million widths that are made to slow it down are read within a time limit.
+- That `label print` says that an offset was cut exactly when it was.
 - The calls from C, including several threads at once and a job of a million bytes, which test/hosts.sh runs.
 - The examples above, which test/readme.sh builds and runs as they're written.
 

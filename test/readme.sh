@@ -11,11 +11,12 @@ cd "$work"
 # Prints what's inside the README's code blocks in one language.
 block() { sed -n "/^\`\`\`$1\$/,/^\`\`\`\$/{/^\`\`\`/!p;}" README.md; }
 
-# In the shell example, each line that's just a comment is a line that the commands print.
+# In the shell example, each line that's just a comment is a line that the commands print, on
+# standard output or standard error. What the build prints is left out.
 block sh > try.sh
 sed -n 's/^# //p' try.sh > wanted
 [ -s wanted ] || { echo "README.md has no shell example that shows its output"; exit 1; }
-sed '/^stet /s/ *#.*/ >\&2/' try.sh | sh -eu > gave
+sed '/^stet /s/ *#.*/ >\&3 2>\&3/' try.sh | sh -eu 3>&2 > gave 2>&1 || { cat gave; exit 1; }
 diff -u wanted gave
 
 # check_c_example NUMBER OUTPUT. Each example ends with the brace that closes its main.
@@ -27,4 +28,5 @@ check_c_example() {
 }
 
 check_c_example 1 TEE-1234
-check_c_example 2 "42 in 2 passes"
+check_c_example 2 "it only moved 2 dots"
+check_c_example 3 "42 in 2 passes"
