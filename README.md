@@ -49,6 +49,19 @@ To refuse bars that are too fine for your scanner, add a limit to the label, as 
 
 The *least module* is the fewest whole dots that are at least as wide as the limit, and is never under one dot. A job that doesn't fit at the least module is refused as `too_wide`, with the fewest dots across a label that would take it, or `INT64_MAX` if it needs more than that.
 
+## Choose the narrowest bar
+**Set it to at least 4 of your scanner's units,** converted to the label's unit. The scanner's unit is the distance on the label that it measures as a width of 1. With 4 of them to a module, rounding an edge to a unit puts it out by an eighth of a module at most, which is the limit on edges under "What's proved". That leaves nothing over, so set it higher if your printer's edges are uneven too.
+
+Say that the scanner measures 300 units to an inch, and the label is in micrometres. A unit is 25,400 / 300, or just under 85, so the narrowest bar is 4 × 85 = 340. With dots of 125, that makes the least module 3 dots. This job is then refused on a 20 mm label, and fits on a 50 mm one:
+```sh
+dist/label print TEE-9289 20000 125 340 | head -n 1
+# the code needs a label 396 dots wide
+
+dist/label print TEE-9289 50000 125 340 | head -n 1
+# margins 32 and 32 dots, module 3
+```
+**No limit is set unless you set one,** so a module may be as little as one dot. A scan with fewer than 4 units to a module may be refused, or give another job, even from a perfect label. At about one unit to a module, TEE-9289 has been read as TiE-8089.
+
 ## Move the code
 To keep the code away from a pin hole, add an offset to the label, as in `.offset = 5`. It's in printer dots, and may be any signed 64-bit integer. A positive one moves the code to the right, and a negative one to the left. Zero leaves it in the middle, and is what an initializer that leaves it out gives. If you fill in a label field by field, set this one too.
 
@@ -179,6 +192,7 @@ Of all three:
   3. The start symbol is rubbed off, but for a blot that touches the next bar. The label for polo-0090 then reads as 79767913990090. In a raw pass, slivers of the symbol may be left too, if the gap after them is wide enough for a margin. The same can happen to a later symbol. Either way, what's left has to pass the check by chance, which about 1 in 100 do.
   4. A fold hides one or more whole symbols, as when TEE-123400 reads as TEE-1234. Losing a last "00" that's packed as one symbol always passes the check, since that symbol adds nothing to it. Other losses pass by chance. More passes don't help, so see "Check the job that's read".
 - **An undamaged label can give another job if the sweep misses its beginning,** as a slanted one may. The first symbol that it meets can look like a start, and TEE-240000 can then read as 0000. That's rare, but `decode` can't catch it, and `read_passes` only does if another pass shows the right job or too few agree. So ask for at least 2 passes.
+- **So can an undamaged label under a coarse scanner,** since rounding can have two symbols misread. See "Choose the narrowest bar".
 - The proofs cover the Stet code, and not the generated C interface or the caller in hosts/c/.
 - The two rules about damage to one symbol are proved of `decode`, and not of `read_passes`, which may find a shorter code within a damaged one.
 - `decode` isn't given the margins, so your scanner has to see that they're blank. `read_passes` checks them itself.

@@ -331,6 +331,38 @@ test "a whole code is read with ink spread and every edge an eighth of a module 
   expect decode(scan) == job and decode(scan.reversed()) == job
 }
 
+// In hundredths of the scanner's unit. README.md asks for at least 4 units to a module.
+type FineModule = Int where 400 <= it <= 800
+type Fraction = Int where 0 <= it <= 99
+
+test "a clean code is read at 4 or more units to a module, however its edges are rounded" (
+  first: Choice,
+  rest: List<Choice>,
+  module: FineModule,
+  first_edge: Fraction,
+) {
+  (symbols, job) = written_by_choice([first] + rest)
+  var scan = List<Int>(), edge: Int = first_edge
+  for modules in drawn_with_check(symbols) {
+    next = edge + modules * module
+    scan.push((next + 50) / 100 - (edge + 50) / 100)
+    edge = next
+  }
+
+  expect decode(scan) == job and decode(scan.reversed()) == job
+}
+
+test "a code is read at 4.3 units to a module" {
+  scan = [9, 4, 4, 9, 13, 8, 5, 4, 9, 4, 13, 13, 4, 13, 8, 5, 13, 4, 9, 12, 13, 5, 4, 4, 9]
+  expect decode(scan) == "42".bytes
+}
+
+// Rounding has added a unit to two of TEE-9289's widths. README.md gives this limit.
+test "a clean label can give another job at about one unit to a module" {
+  scan = widths_of("211214 213311 142113 132113 122132 113141 111243 212141 121223 2331112")
+  expect decode(scan) == "TiE-8089".bytes
+}
+
 test "a damaged scan has the same outcome in either direction" (damage: List<(u8, u8)>) {
   var scan = encode("Ab\t123456", dots(4000)).widths
   for (at, width) in damage.first_items(3) { scan[Int(at) % scan.size] = width }
