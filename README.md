@@ -134,7 +134,7 @@ int main(void) {
 
 To choose the two settings:
 - **Passes needed.** Start with 2 or 3, and have the sweeps cross the label at different heights, so that they don't all meet the same flaw. With 1, a single misread pass can give another job if no other pass shows the right one. A higher number is safer, and means more rescans.
-- **Speck size.** It's in the passes' unit, and 0 means none. Make it as wide as the hairlines and lint that you see, and keep it under the narrowest bar or space that the scanner measures. Half a module is a good start. A larger size joins the code's own bars, so it stops mending anything, though a clean pass still shows its job.
+- **Speck size.** It's in the passes' unit, and 0 means none. Use the smallest size that covers the lint and hairlines that you see. A larger one mends less, and so costs rescans: the light between a piece of lint and a bar then counts as a speck too, and light specks are joined first, so the lint becomes part of the bar. A size that reaches the narrowest bar or space joins the code's own widths, and stops mending anything, though a clean pass still shows its job.
 
 **Any other plain Code 128 label in view is a conflict,** such as a second shirt's or a supplier's, since the library can't tell it from a job's. The call then refuses, however many passes agree, so cover that label or take it away.
 
@@ -201,7 +201,7 @@ Of all three:
 ## What's only tested
 - Which plan is chosen where several are shortest.
 - That losing a last "00" passes the check, on generated codes.
-- That cleaning a pass mends a hairline or lint, by a few examples.
+- That cleaning a pass mends a hairline or lint, and that a larger speck size mends less, by a few examples.
 - A scanner whose speed changes within a symbol, and a smudge that adds bars, by one example each.
 - That the pattern table, the character sets and the check symbol are Code 128's. They were written without a copy of the standard, and are tested against the table's own regularities, a second spelling of it and two well-known codes. The rule for inexact widths hasn't been compared with the standard's either. No real printer or scanner has been tried.
 - That `encode` checks the fit before it takes any memory, so that a job that's far too long is just refused.

@@ -88,6 +88,23 @@ test "a hairline in a bar and lint in a margin are cleaned away" {
   expect read_texts([pass], speck_size: each(0, 1, 10)) fails :too_few_passes(0)
 }
 
+// From a size of 4, the light before the lint is a speck too, and joins the lint to the bar.
+test "lint in a space is mended by a size that just covers it, and not by a larger one" {
+  pass = "100 {code_42_with(1, "4 2 4")} 100"
+  expect read_texts([pass], speck_size: each(2, 3)) == seen("42", 1)
+  expect read_texts([pass], speck_size: each(1, 4, 5)) fails :too_few_passes(0)
+}
+
+test "a size that just covers lint of a fifth of a module mends it anywhere in a code's spaces" {
+  widths = pass_of("P")
+  for at in 1..widths.size by 2 {
+    for before in 1..widths[at] - 2 {
+      pass = "100 {code_42_with(at, "{before} 2 {widths[at] - before - 2}")} 100"
+      expect read_texts([pass], speck_size: 2) == seen("42", 1)
+    }
+  }
+}
+
 test "a bar that's broken into specks is mended" {
   pass = "100 {code_42_with(0, "2 4 2 4 2 4 2")} 100"
   expect read_texts([pass], speck_size: 4) == seen("42", 1)
