@@ -190,9 +190,9 @@ Of all three:
   1. Two or more symbols are misread. About 1 in 100 scans with two misread symbols passes the check. The proofs don't rule that out for one smudge that covers parts of two symbols, adds or removes bars, or joins a neighbor whose own edges are out.
   2. The 103rd symbol after the start is misread, or the 206th and so on. That takes a job of about 70 characters or more.
   3. The start symbol is rubbed off, but for a blot that touches the next bar. The label for polo-0090 then reads as 79767913990090. In a raw pass, slivers of the symbol may be left too, if the gap after them is wide enough for a margin. The same can happen to a later symbol. Either way, what's left has to pass the check by chance, which about 1 in 100 do.
-  4. A fold hides one or more whole symbols, as when TEE-123400 reads as TEE-1234. Losing a last "00" that's packed as one symbol always passes the check, since that symbol adds nothing to it. Other losses pass by chance. More passes don't help, so see "Check the job that's read".
+  4. A fold hides one or more whole symbols, as when TEE-123400 reads as TEE-1234. Losing a last "00" that's packed as one symbol always passes the check, since that symbol adds nothing to it. The same goes for a last space, and other losses can pass by chance. More passes don't help, so see "Check the job that's read".
 - **An undamaged label can give another job if the sweep misses its beginning,** as a slanted one may. The first symbol that it meets can look like a start, and TEE-240000 can then read as 0000. That's rare, but `decode` can't catch it, and `read_passes` only does if another pass shows the right job or too few agree. So ask for at least 2 passes.
-- **So can an undamaged label under a coarse scanner,** since rounding can have two symbols misread. See "Choose the narrowest bar".
+- **A coarse scanner can read an undamaged label as another job,** since rounding can have two symbols misread. See "Choose the narrowest bar".
 - The proofs cover the Stet code, and not the generated C interface or the caller in hosts/c/.
 - The two rules about damage to one symbol are proved of `decode`, and not of `read_passes`, which may find a shorter code within a damaged one.
 - `decode` isn't given the margins, so your scanner has to see that they're blank. `read_passes` checks them itself.
@@ -200,7 +200,7 @@ Of all three:
 
 ## What's only tested
 - Which plan is chosen where several are shortest.
-- That losing a last "00" passes the check, on generated codes.
+- That losing a last "00" or space passes the check, on generated codes.
 - That cleaning a pass mends a hairline or lint, and that a larger speck size mends less, by a few examples.
 - A scanner whose speed changes within a symbol, and a smudge that adds bars, by one example each.
 - That the pattern table, the character sets and the check symbol are Code 128's. They were written without a copy of the standard, and are tested against the table's own regularities, a second spelling of it and two well-known codes. The rule for inexact widths hasn't been compared with the standard's either. No real printer or scanner has been tried.

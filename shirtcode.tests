@@ -435,14 +435,15 @@ test "a fold that hides a whole symbol can give another job, however many passes
     == Sighting { job: "TEE-1234".bytes, pass_count: 3 }
 }
 
-test "losing a last 00 that's packed as one symbol always passes the check" (
+test "losing a last space, or a last 00 that's packed as one symbol, always passes the check" (
   first: Choice,
   rest: List<Choice>,
 ) {
-  (symbols, job) = written_by_choice([first] + rest + [:in_c(0)])
+  (last, characters) = each((Choice.in_c(0), 2), (Choice.in_b(32), 1))
+  (symbols, job) = written_by_choice([first] + rest + [last])
   var folded = drawn_with_check(symbols)
   folded.remove_range(6 * symbols.size - 6, 6 * symbols.size)
-  expect decode(folded) == job[..job.size - 2]
+  expect decode(folded) == job[..job.size - characters]
 }
 
 test "a scan that's cut short is refused" {
