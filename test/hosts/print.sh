@@ -86,7 +86,18 @@ expect 2 "'2cm' $not_a_number" dist/label print 42 2cm 125
 expect 2 "'0.2mm' $not_a_number" dist/label print 42 20000 125 0.2mm
 expect 2 "'1.5' $not_a_number" dist/label print 42 20000 125 0 1.5
 expect 2 "$usage" dist/label print 42 20000 125 0 5 1
+expect 2 "$usage" dist/label print 42 20000
+expect 2 "$usage" dist/label
+
+# A bad number comes before a refusal, and only the first is reported.
+expect 2 "'w' $not_a_number" dist/label print "" 0 125 0 w
+expect 2 "'x' $not_a_number" dist/label print 42 x y
+expect 2 "'' $not_a_number" dist/label print 42 "" 125
 
 # A short label fails only when it's flushed, and a long one while it's being printed.
 expect 3 "$no_space" to_full_disk dist/label print 42 20000 125
 expect 3 "$no_space" to_full_disk dist/label print "$(printf '%010000d' 0)" 100000 1
+
+# The warning about an offset isn't lost with the label.
+expect 3 "the offset was cut from 99 to 14
+$no_space" to_full_disk dist/label print 42 20000 125 0 99

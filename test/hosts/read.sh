@@ -48,6 +48,12 @@ expect 1 "too few passes show a job: 0 of the 1 needed" read_lines 1 "60 1 39 $c
 expect 0 "2 of 2 passes
 42" with_input "$usual\r\n \t\r\n\t$usual" dist/label read 2
 
+# Any white space parts the widths, but only a newline ends a pass.
+expect 0 "1 of 1 passes
+42" with_input '9 +2 01 1 2 3 2 1\t1 2 1 3 3\v1 3 2 1 3 1\f2 3 3 1 1 1 2 9' dist/label read 1
+expect 1 "pass 2 isn't a valid sweep" \
+  with_input '9 2 1 1 2 3 2\n1 1 2 1 3 3 1 3 2 1 3 1 2 3 3 1 1 1 2 9' dist/label read 1
+
 # Bad arguments or input.
 expect 2 "'two' $not_a_number" read_lines two "$usual"
 expect 2 "'0.5' $not_a_number" read_lines "1 0.5" "$usual"
@@ -56,6 +62,11 @@ expect 2 "'${most}0' $not_a_number" read_lines 1 "${most}0"
 expect 2 "$usage" dist/label read
 expect 2 "$usage" dist/label read 1 0 0
 expect 2 "$has_zero_byte" with_input "$usual\000junk\n" dist/label read 1
+
+# A zero byte comes before a bad number anywhere in the same line.
+expect 2 "$has_zero_byte" with_input 'x\0\n' dist/label read 1
+expect 2 "$has_zero_byte" with_input 'x 2\0 1\n' dist/label read 1
+expect 2 "'x' $not_a_number" with_input 'x\n2\0 1\n' dist/label read 1
 
 # Input that couldn't all be read isn't passed off as passes, and lost output is reported.
 expect 3 "$is_a_folder" from_folder dist/label read 1
