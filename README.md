@@ -213,13 +213,18 @@ Of all three:
 ## Where things are
 | File | What it has |
 |-|-|
-| shirtcode.stet | `encode` and `decode`, fitting to a label, and the check symbol |
+| shirtcode.stet | The list of the library's parts |
+| encode.stet | `encode`, and its refusals |
+| fitting.stet | Sizing and placing a code on its label |
+| check_symbol.stet | The check symbol |
+| decode.stet | `decode`, and its refusals |
 | passes.stet | `read_passes`, and finding the codes in a pass |
 | specks.stet | Cleaning a pass |
 | sets.stet | What symbols spell in sets A, B and C |
 | planner.stet | Where to switch and shift |
 | bars.stet | The pattern table, and drawing |
 | measure.stet | Recognizing a symbol from measured widths |
+| specs/ | The terms in which the claims of the three calls are stated |
 | proofs/ | The longer proofs. The rules about the narrowest bar, label stock and the offset are in fitting.stet, those about scanning back in shirtcode.stet, the limits on a print in tolerance.stet, the rules about a smudge in smudge.stet, and those about the direction and order of passes and a clean label in sweeps.stet |
 | hosts/c/ | The small caller, and the tests in C |
 | test/ | Scripts that run the tests in C and this page's examples |

@@ -5,7 +5,7 @@ set -eu
 # The examples build in dist/, as test/hosts.sh does at the same time, so they get their own copy.
 work=$(mktemp -d)
 trap 'rm -rf "$work"' EXIT
-cp -R README.md ./*.stet proofs hosts "$work"
+cp -R README.md ./*.stet specs proofs hosts "$work"
 cd "$work"
 
 # Prints what's inside the README's code blocks in one language.
