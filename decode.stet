@@ -21,13 +21,15 @@ pub type ScanError =
 // those of each bar and space, from the first bar to the last, in any one unit.
 export fn decode(widths: [Int]) -> List<u8> fails ScanError {
   // A job is never empty, and comes only from symbols that spell it, then the right check symbol
-  // and a stop, all of even widths.
-  claim if succeeds { shows(widths, result) or shows(widths.reversed(), result) }
+  // and a stop, all evenly sized.
+  claim if succeeds {
+    spells_forward(widths, result) or spells_forward(widths.reversed(), result)
+  }
 
   // It never guesses the direction.
   claim if has_start_and_stop(widths) and has_start_and_stop(widths.reversed()) { fails }
 
-  claim if fails error { is_reason_to_reject(error, widths) }
+  claim if fails error { is_why_decode_refuses(error, widths) }
   claim terminates
 
   if widths.any(width => width <= 0) { fail :bad_width }
@@ -39,7 +41,7 @@ export fn decode(widths: [Int]) -> List<u8> fails ScanError {
 
   scan = if is_forward { widths } else { backward[..] }
   job = job_of(symbols_of(scan))
-  if has_sudden_change(scan) { fail :uneven_symbols }
+  if has_uneven_symbols(scan) { fail :uneven_symbols }
   job
 }
 
@@ -86,13 +88,11 @@ fn job_of(symbols: [Symbol]) -> List<u8> fails ScanError {
   job
 }
 
-fn has_sudden_change(widths: [Int]) -> Bool {
-  claim result == not is_even(widths)
+fn has_uneven_symbols(widths: [Int]) -> Bool {
+  claim result == not has_evenly_sized_symbols(widths)
 
   for at in 1..widths.size / 6 {
-    if measure.is_sudden_change(widths[6 * at - 6..6 * at], widths[6 * at..6 * at + 6]) {
-      return true
-    }
+    if measure.are_uneven(widths[6 * at - 6..6 * at], widths[6 * at..6 * at + 6]) { return true }
   }
 
   false

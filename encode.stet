@@ -62,7 +62,7 @@ export fn encode(job: [u8], label: Label) -> Barcode fails EncodeError {
     fails
   }
 
-  claim if fails error { is_reason_to_refuse(error, job, label) }
+  claim if fails error { is_why_encode_refuses(error, job, label) }
   claim terminates
 
   check_job_fits(job, label)

@@ -46,7 +46,7 @@ pub spec fn rounds_to(part: Int, total: Int, modules: Int) -> Bool {
 }
 
 // Whether each of two symbols is less than an eighth wider than the other.
-pub spec fn are_even(first: [Int], second: [Int]) -> Bool {
+pub spec fn are_evenly_sized(first: [Int], second: [Int]) -> Bool {
   8 * first.sum() < 9 * second.sum() and 8 * second.sum() < 9 * first.sum()
 }
 
@@ -80,10 +80,10 @@ pub fn is_stop(widths: [Int]) -> Bool {
 // A smudge that moves the edge between two symbols can have both misread, and the check symbol only
 // catches one for certain. The second is at risk once the edge has moved by 11/17 of a module,
 // which makes it an eighth wider than the first.
-pub fn is_sudden_change(first: [Int], second: [Int]) -> Bool {
+pub fn are_uneven(first: [Int], second: [Int]) -> Bool {
   proved require first.size == 6, second.size == 6
 
-  claim result == not are_even(first, second)
+  claim result == not are_evenly_sized(first, second)
 
   before = total_of(first)
   after = total_of(second)

@@ -42,7 +42,7 @@ export fn read_passes(passes: [[Int]], passes_needed: Int, speck_size: Int) -> S
   }
 
   claim if fails error {
-    is_reason_to_give_no_job(error, passes, passes_needed, speck_size)
+    is_why_read_passes_refuses(error, passes, passes_needed, speck_size)
   }
 
   claim terminates

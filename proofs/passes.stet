@@ -16,7 +16,7 @@ pub proof fn decodes_as_is_exact(widths: [Int], job: [u8]) {
   if decodes_forward_as(widths.reversed(), job) { forward_code_is_read(widths.reversed(), job) }
 
   if decode(widths) returns found {
-    if shows(widths, found) { shown_code_is_framed(widths, found) }
+    if spells_forward(widths, found) { forward_code_is_framed(widths, found) }
   }
 }
 
@@ -34,8 +34,8 @@ proof fn forward_code_is_read(widths: [Int], job: [u8]) {
   }
 }
 
-proof fn shown_code_is_framed(widths: [Int], job: [u8]) {
-  require shows(widths, job)
+proof fn forward_code_is_framed(widths: [Int], job: [u8]) {
+  require spells_forward(widths, job)
 
   claim has_start_and_stop(widths)
 
@@ -84,7 +84,7 @@ proof fn code_ends_after_its_data(pass: [Int], from: Int, to: Int, job: [u8]) {
   claim counts_as_start(pass[from..from + 6]) and is_end_of_data(pass, from + 6, to - 7)
 
   widths = pass[from..to]
-  shown_code_is_framed(widths, job)
+  forward_code_is_framed(widths, job)
   prove every symbol in 0..103 {
     not measure.counts_as(pass[to - 7..to - 1], bars.pattern(symbol))
   } by {
@@ -100,7 +100,7 @@ proof fn code_ends_after_its_data(pass: [Int], from: Int, to: Int, job: [u8]) {
 }
 
 proof fn only_data_follows_the_start(widths: [Int], job: [u8], at: Int) {
-  require shows(widths, job), 1 <= at, 6 * at + 13 <= widths.size
+  require spells_forward(widths, job), 1 <= at, 6 * at + 13 <= widths.size
 
   claim any symbol in 0..103 { has_symbol_at(widths, at, symbol) }
 

@@ -38,17 +38,17 @@ pub proof fn any_writers_code_is_read(widths: [Int], plan: [Symbol], job: [u8], 
 
   // The stop is exact too, so the whole drawing is a print with no distortion.
   measure.exact_is_legible(widths[widths.size - 7..], bars.stop_pattern, module_dots)
-  drawing_is_even(widths, symbols, module_dots)
+  drawing_is_evenly_sized(widths, symbols, module_dots)
   legible_code_is_read(widths, symbols, job)
 }
 
-proof fn drawing_is_even(widths: [Int], symbols: [Symbol], module_dots: Int) {
+proof fn drawing_is_evenly_sized(widths: [Int], symbols: [Symbol], module_dots: Int) {
   require module_dots > 0, bars.is_drawing(widths, symbols, module_dots)
 
-  claim is_even(widths)
+  claim has_evenly_sized_symbols(widths)
 
   prove every at in 1..=symbols.size {
-    measure.are_even(widths[6 * at - 6..6 * at], widths[6 * at..6 * at + 6])
+    measure.are_evenly_sized(widths[6 * at - 6..6 * at], widths[6 * at..6 * at + 6])
   } by {
     measure.sharp_total(widths[6 * at - 6..6 * at], bars.pattern(symbols[at - 1]), module_dots)
     if at < symbols.size {
@@ -94,9 +94,9 @@ pub proof fn steady_code_is_read(
   }
 
   prove every at in 1..=symbols.size {
-    measure.are_even(widths[6 * at - 6..6 * at], widths[6 * at..6 * at + 6])
+    measure.are_evenly_sized(widths[6 * at - 6..6 * at], widths[6 * at..6 * at + 6])
   } by {
-    measure.gradual_is_even(
+    measure.gradual_is_evenly_sized(
       widths[6 * at - 6..6 * at],
       widths[6 * at..6 * at + 6],
       blurs[at - 1],
@@ -119,10 +119,10 @@ spec fn is_steady_print(widths: [Int], symbols: [Symbol], blurs: [measure.Distor
     }
 }
 
-// The speed may change faster than that, as long as the symbols come out even.
+// The speed may change faster than that, as long as the symbols come out evenly sized.
 pub proof fn legible_code_is_read(widths: [Int], symbols: [Symbol], job: [u8]) {
   require widths.size <= Size.max_items(), is_legible_print(widths, symbols), carries(symbols, job)
-  require is_even(widths)
+  require has_evenly_sized_symbols(widths)
 
   claim decode(widths) == job and decode(widths.reversed()) == job
 
@@ -152,7 +152,7 @@ proof fn legible_print_counts(widths: [Int], symbols: [Symbol]) {
 // far end too.
 pub proof fn scan_is_read(widths: [Int], symbols: [Symbol], job: [u8]) {
   require widths.size <= Size.max_items(), is_scan_of(widths, symbols), carries(symbols, job)
-  require is_even(widths), not has_start_and_stop(widths.reversed())
+  require has_evenly_sized_symbols(widths), not has_start_and_stop(widths.reversed())
 
   claim decode(widths) == job
 

@@ -54,7 +54,9 @@ pub proof fn smudge_at_an_edge_never_gives_another_job(
   if decode(smudged) returns found {
     stop_keeps_direction(widths, smudged, found)
     prove every seen: List<Symbol> {
-      if is_scan_of(smudged, seen) and carries(seen, found) and is_even(smudged) { found == job }
+      if is_scan_of(smudged, seen) and carries(seen, found) and has_evenly_sized_symbols(smudged) {
+        found == job
+      }
     } by {
       prove every other in 0..symbols.size { other == at or seen[other] == symbols[other] } by {
         if other == at - 1 or other == at + 1 {
@@ -97,7 +99,7 @@ proof fn stop_keeps_direction(widths: [Int], smudged: [Int], found: [u8]) {
   require widths.size >= 7, measure.is_legible(widths[widths.size - 7..], bars.stop_pattern)
   require smudged.size == widths.size, smudged[widths.size - 6..] == widths[widths.size - 6..]
 
-  claim not shows(smudged.reversed(), found)
+  claim not spells_forward(smudged.reversed(), found)
 
   stop = widths[widths.size - 7..]
   measure.legible_stop_counts(stop)
@@ -121,8 +123,8 @@ proof fn untouched_symbol_is_kept(
   prove measure.symbol_of(widths[6 * at..6 * at + 6]) == symbols[at]
 }
 
-// What the neighbor gains, the smudged symbol loses, so if they're still even it's too little to
-// matter.
+// What the neighbor gains, the smudged symbol loses, so if they're still evenly sized it's too
+// little to matter.
 proof fn neighbor_is_kept(
   widths: [Int],
   symbols: [Symbol],
@@ -133,7 +135,7 @@ proof fn neighbor_is_kept(
   other: Int,
 ) {
   require is_sharp_print(widths, symbols, module), is_smudge_within(at, widths, smudged)
-  require is_scan_of(smudged, seen), seen.size == symbols.size, is_even(smudged)
+  require is_scan_of(smudged, seen), seen.size == symbols.size, has_evenly_sized_symbols(smudged)
   require 0 <= at < symbols.size, 0 <= other < symbols.size, other == at - 1 or other == at + 1
 
   claim seen[other] == symbols[other]
@@ -147,7 +149,7 @@ proof fn neighbor_is_kept(
   prove measure.has_gained(printed, neighbor, gain)
   prove neighbor.sum() == 11 * module + gain
   prove smudged[6 * at..6 * at + 6].sum() <= 11 * module - gain
-  prove measure.are_even(neighbor, smudged[6 * at..6 * at + 6])
+  prove measure.are_evenly_sized(neighbor, smudged[6 * at..6 * at + 6])
   measure.small_gain_keeps_symbol(printed, symbols[other], module, neighbor, seen[other], gain)
 }
 

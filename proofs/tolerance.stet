@@ -84,11 +84,16 @@ pub proof fn total_is_near(widths: [Int], pattern: [Int], blur: Distortion) {
     == 11 * blur.module + edge_error(widths, pattern, blur, 6) - blur.first_error
 }
 
-pub proof fn gradual_is_even(first: [Int], second: [Int], before: Distortion, after: Distortion) {
+pub proof fn gradual_is_evenly_sized(
+  first: [Int],
+  second: [Int],
+  before: Distortion,
+  after: Distortion,
+) {
   require is_tolerable(before), is_tolerable(after), is_gradual(before, after)
   require is_total_near(first.sum(), before), is_total_near(second.sum(), after)
 
-  claim are_even(first, second)
+  claim are_evenly_sized(first, second)
 }
 
 // Whether a symbol is as it was, but that its first bar or its last space has taken `gain` from the

@@ -2,16 +2,18 @@
 
 part of shirtcode
 
-spec fn shows(widths: [Int], job: [u8]) -> Bool {
-  is_even(widths)
+// Whether the widths, read from the first to the last, are evenly sized symbols that carry the job,
+// and then a stop.
+spec fn spells_forward(widths: [Int], job: [u8]) -> Bool {
+  has_evenly_sized_symbols(widths)
     and any symbols: List<Symbol> { is_scan_of(widths, symbols) and carries(symbols, job) }
 }
 
 // Whether each symbol is less than an eighth wider than those beside it. The stop counts as one,
 // without its last bar.
-spec fn is_even(widths: [Int]) -> Bool {
+spec fn has_evenly_sized_symbols(widths: [Int]) -> Bool {
   every at in 1..widths.size / 6 {
-    measure.are_even(widths[6 * at - 6..6 * at], widths[6 * at..6 * at + 6])
+    measure.are_evenly_sized(widths[6 * at - 6..6 * at], widths[6 * at..6 * at + 6])
   }
 }
 
@@ -36,6 +38,7 @@ spec fn has_start_and_stop(widths: [Int]) -> Bool {
     and measure.counts_as_stop(widths[widths.size - 7..])
 }
 
+// Whether the symbols spell a job that isn't empty, and end with the right check symbol.
 spec fn carries(symbols: [Symbol], job: [u8]) -> Bool {
   check = symbols.last() else return false
   checked = symbols[..symbols.size - 1]
@@ -43,7 +46,7 @@ spec fn carries(symbols: [Symbol], job: [u8]) -> Bool {
 }
 
 // Whether the error is true of the scan, and none that's listed before it is.
-spec fn is_reason_to_reject(error: ScanError, widths: [Int]) -> Bool {
+spec fn is_why_decode_refuses(error: ScanError, widths: [Int]) -> Bool {
   if any width in widths { width <= 0 } { return error is :bad_width }
 
   is_forward = has_start_and_stop(widths)
@@ -51,7 +54,7 @@ spec fn is_reason_to_reject(error: ScanError, widths: [Int]) -> Bool {
 
   scan = if is_forward { widths } else { widths.reversed() }
   if error is :uneven_symbols {
-    return not is_even(scan) and any symbols: List<Symbol> {
+    return not has_evenly_sized_symbols(scan) and any symbols: List<Symbol> {
       is_scan_of(scan, symbols) and any job: List<u8> { carries(symbols, job) }
     }
   }

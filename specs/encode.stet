@@ -17,7 +17,7 @@ spec fn least_module(label: Label) -> Int {
 }
 
 // Whether the error is true of the job and the label, and none that's listed before it is.
-spec fn is_reason_to_refuse(error: EncodeError, job: [u8], label: Label) -> Bool {
+spec fn is_why_encode_refuses(error: EncodeError, job: [u8], label: Label) -> Bool {
   match error {
     :bad_label => not is_label(label)
     :empty_job => is_label(label) and job.size == 0

@@ -11,7 +11,7 @@ spec fn are_passes(passes: [[Int]]) -> Bool {
 }
 
 // Whether the error is true of the passes and settings, and none that's listed before it is.
-spec fn is_reason_to_give_no_job(
+spec fn is_why_read_passes_refuses(
   error: PassError,
   passes: [[Int]],
   passes_needed: Int,
@@ -46,6 +46,7 @@ spec fn shows_a_job(pass: [Int], speck_size: Int) -> Bool {
   any job: List<u8> { pass_shows(pass, speck_size, job) }
 }
 
+// What README.md means when it says that a pass shows a job.
 spec fn pass_shows(pass: [Int], speck_size: Int, job: [u8]) -> Bool {
   opaque
   has_stretch_for(pass, job) or has_stretch_for(specks.cleaned(pass, speck_size), job)
@@ -76,5 +77,5 @@ spec fn decodes_as(widths: [Int], job: [u8]) -> Bool {
 
 spec fn decodes_forward_as(widths: [Int], job: [u8]) -> Bool {
   opaque
-  shows(widths, job) and not has_start_and_stop(widths.reversed())
+  spells_forward(widths, job) and not has_start_and_stop(widths.reversed())
 }
