@@ -2,6 +2,14 @@
 
 part of shirtcode
 
+// Returns all the symbols that come before a code's stop, given its start and data symbols.
+fn with_check_symbol(take plan: List<Symbol>) -> List<Symbol> {
+  claim result == old plan + [checksum(old plan)]
+
+  plan.push(check_symbol(plan))
+  plan
+}
+
 // Each symbol is weighted by its position, except that the start counts once.
 fn check_symbol(symbols: [Symbol]) -> Symbol {
   claim result == checksum(symbols)

@@ -67,12 +67,10 @@ export fn encode(job: [u8], label: Label) -> Barcode fails EncodeError {
 
   check_job_fits(job, label)
 
-  var symbols = planner.plan(job)
-  symbols.push(check_symbol(symbols))
-  code = fit(symbols, label.width / label.dot_size, label.offset)
+  code = fit(planner.plan(job), label.width / label.dot_size, label.offset)
 
   // The module is the whole quotient, so one more dot is too many.
-  proof fits_by_division(symbols.size - 1, code.module_dots + 1, label)
+  proof fits_by_division(planner.fewest_symbols(job), code.module_dots + 1, label)
   code
 }
 
@@ -86,7 +84,7 @@ fn check_job_fits(job: [u8], label: Label) fails EncodeError {
   if job.find_where(byte => byte >= 128) is some(at) { fail :not_ascii(at) }
 
   // This compares modules, since the dots that are needed may be more than an Int holds.
-  needed_modules = modules_needed(planner.fewest_symbols(job) + 1)
+  needed_modules = modules_needed(planner.fewest_symbols(job))
   least_module_dots = max(label.narrowest_bar.ceil_div(label.dot_size), 1)
   prove least_module_dots == least_module(label)
   proof fits_by_division(planner.fewest_symbols(job), least_module_dots, label)

@@ -237,9 +237,7 @@ fn is_refused_both_ways(widths: [Int], error: ScanError) -> Bool {
   outcome(widths).1 == error and outcome(widths.reversed()).1 == error
 }
 
-fn drawn_with_check(symbols: [Symbol]) -> List<Int> {
-  bars.draw(copy symbols + [check_symbol(symbols)], 1)
-}
+fn drawn_with_check(symbols: [Symbol]) -> List<Int> { bars.draw(with_check_symbol(symbols), 1) }
 
 test "any job scans back, in either direction" (first: Ascii, rest: List<Ascii>, spare: u16) {
   job = concat([[u8(first)], rest.map(character => u8(character))])
@@ -374,8 +372,7 @@ test "any widths have the same outcome in either direction" (widths: List<Int>) 
 }
 
 test "a symbol that's misread as any other is caught" {
-  var symbols = planner.plan("Ab\t123456")
-  symbols.push(check_symbol(symbols))
+  symbols = with_check_symbol(planner.plan("Ab\t123456"))
   at = each(0..symbols.size)
   for wrong in 0..=105 {
     var misread = copy symbols
@@ -413,8 +410,7 @@ test "a symbol may be up to just under an eighth wider than the one beside it" {
 }
 
 test "in a long code, only a misreading of every 103rd symbol gets past the check" {
-  var symbols = planner.plan("A".repeat(210))
-  symbols.push(check_symbol(symbols))
+  symbols = with_check_symbol(planner.plan("A".repeat(210)))
   for at in 1..=210 {
     var misread = copy symbols
     misread[at] = 34

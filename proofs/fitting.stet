@@ -52,11 +52,11 @@ pub proof fn reported_move_is_real(job: [u8], label: Label) {
 }
 
 // The code divides where its claims multiply, and the two agree.
-proof fn fits_by_division(symbol_count: Int, module_dots: Int, label: Label) {
-  require is_label(label), symbol_count >= 0
+proof fn fits_by_division(plan_size: Int, module_dots: Int, label: Label) {
+  require is_label(label), plan_size >= 0
 
-  claim fits(symbol_count, module_dots, label)
-    == (dots_needed(symbol_count + 1) * module_dots <= label.width / label.dot_size)
-  claim fits(symbol_count, module_dots, label)
-    == (module_dots <= label.width / label.dot_size / dots_needed(symbol_count + 1))
+  claim fits(plan_size, module_dots, label)
+    == (row_modules(plan_size) * module_dots <= label.width / label.dot_size)
+  claim fits(plan_size, module_dots, label)
+    == (module_dots <= label.width / label.dot_size / row_modules(plan_size))
 }

@@ -26,7 +26,7 @@ spec fn is_why_encode_refuses(error: EncodeError, job: [u8], label: Label) -> Bo
       and job.size > 0
       and job.all(byte => byte < 128)
       and dots
-        == min(dots_needed(planner.fewest_symbols(job) + 1) * least_module(label), Int.max_value())
+        == min(row_modules(planner.fewest_symbols(job)) * least_module(label), Int.max_value())
   }
 }
 
@@ -56,9 +56,10 @@ spec fn is_placed(code: Barcode, offset: Int) -> Bool {
     or (offset < moved <= 0 and code.left_margin == 10 * code.module_dots)
 }
 
-// Whether the label has room for so many symbols, a check symbol, a stop and both margins.
-spec fn fits(symbol_count: Int, module_dots: Int, label: Label) -> Bool {
-  dots_needed(symbol_count + 1) * module_dots * label.dot_size <= label.width
+// Whether the label has room for a plan's code and both margins, at so many dots to a module.
+spec fn fits(plan_size: Int, module_dots: Int, label: Label) -> Bool {
+  row_modules(plan_size) * module_dots * label.dot_size <= label.width
 }
 
-spec fn dots_needed(symbol_count: Int) -> Int { 10 + 11 * symbol_count + 13 + 10 }
+// The modules in a margin, a plan's symbols, the check symbol, the stop and the other margin.
+spec fn row_modules(plan_size: Int) -> Int { 10 + 11 * plan_size + 11 + 13 + 10 }
