@@ -20,6 +20,107 @@ fn read_texts(texts: [Str], needed: Int = 1, speck_size: Int = 0) -> Sighting {
 
 fn seen(job: Str, pass_count: Int) -> Sighting { Sighting { job: job.bytes, pass_count } }
 
+// The code for job 42, with other widths in place of one.
+fn code_42_with(at: Size, widths: Str) -> Text {
+  var words = code_42.words().list()
+  words[at] = widths
+  words.join(" ")
+}
+
+type Answer = given(Sighting) | refused(PassError)
+
+fn answer(passes: [List<Int>], needed: Int, speck_size: Int) -> Answer {
+  sighting = read_passes(passes.map(pass => pass[..]), needed, speck_size) catch error {
+    return :refused(error)
+  }
+
+  :given(sighting)
+}
+
+// Returns something dark at both ends that a sweep might cross, which is most often job 42.
+fn random_mark() -> List<Int> {
+  mark = match Sim.below(16) {
+    0 => pass_of("Q")
+    1 => pass_of("G")
+    2 => bars.draw([105, 42, 105, 42, 44], 10)  // A start within a code.
+    3 => pass_of("P")[..1 + 2 * Sim.below(12)].map(width => width)
+    4..=7 => [1 + Sim.below(40)]
+    else => pass_of("P")
+  }
+
+  if Sim.below(2) == 0 { mark } else { mark.reversed() }
+}
+
+// The gaps are near the least margin, and the flaws are near the speck sizes that are tried.
+fn random_pass() -> List<Int> {
+  gaps = [1, 20, 69, 70, 100, 100, 100]
+  var pass: List<Int> = [sim.one_of(gaps) - Sim.below(2)]
+  for _ in 0..Sim.below(4) { pass.append(random_mark() + [sim.one_of(gaps)]) }
+
+  for _ in 0..Sim.below(4) {
+    at = Sim.below(pass.size)
+    flaw = 1 + Sim.below(4)
+    if pass[at] < flaw + 2 { continue }
+
+    before = 1 + Sim.below(pass[at] - flaw - 1)
+    pass[at] -= before + flaw
+    pass.insert(at, flaw)
+    pass.insert(at, before)
+  }
+
+  pass
+}
+
+type Few = Int where 1 <= it <= 3
+
+// ---- A slow model, made from the rules alone, which tries every stretch of a pass ----
+
+fn model_jobs(pass: [Int]) -> Set<List<u8>> {
+  var jobs = Set<List<u8>>()
+  for first in 1..pass.size by 2 {
+    for last in first + 6..pass.size by 2 {
+      if 11 * pass[first - 1] < 7 * pass[first..first + 6].sum() { continue }
+      if 11 * pass[last + 1] < 7 * pass[last - 5..last + 1].sum() { continue }
+      job = decode(pass[first..last + 1]) catch _ { continue }
+      jobs.add(job)
+    }
+  }
+
+  jobs
+}
+
+fn model_clean(pass: [Int], speck_size: Int) -> List<Int> {
+  var widths = copy pass
+  for first_of_shade in [2, 1] {
+    var at = first_of_shade
+    while at < widths.size - 1 {
+      if widths[at] <= speck_size {
+        widths[at - 1] += widths[at] + widths[at + 1]
+        widths.remove_range(at, at + 2)
+      } else {
+        at += 2
+      }
+    }
+  }
+
+  widths
+}
+
+fn model_answer(passes: [List<Int>], needed: Int, speck_size: Int) -> Answer {
+  var jobs = Set<List<u8>>(), pass_count = 0
+  for pass in passes {
+    shown = model_jobs(pass).union(model_jobs(model_clean(pass, speck_size)))
+    if shown.size > 0 { pass_count += 1 }
+    jobs.add_all(shown)
+  }
+
+  if jobs.size > 1 { return :refused(:conflict) }
+  if pass_count < needed { return :refused(:too_few_passes(pass_count)) }
+  :given(Sighting { job: jobs.keys()[0], pass_count })
+}
+
+// ---- Tests ----
+
 test "a code needs a margin of 7 modules on each side" {
   expect read_texts(["70 P 70"]) == seen("42", 1)
   expect read_texts([each("69 P 70", "70 P 69", "0 P 0")]) fails :too_few_passes(0)
@@ -75,13 +176,6 @@ test "the widest pass of all doesn't overflow" {
   expect read_passes([pass[..]], 1, 0) == seen("42", 1)
 }
 
-// The code for job 42, with other widths in place of one.
-fn code_42_with(at: Size, widths: Str) -> Text {
-  var words = code_42.words().list()
-  words[at] = widths
-  words.join(" ")
-}
-
 test "a hairline in a bar and lint in a margin are cleaned away" {
   pass = "60 2 38 {code_42_with(4, "14 2 14")} 100"
   expect read_texts([pass], speck_size: 2) == seen("42", 1)
@@ -134,98 +228,6 @@ test "damage that makes a margin within a code can give another job, if every pa
   expect read_passes([worn_pass[..], worn_pass[..]], 2, 0) == seen("79767913990090", 2)
   expect read_passes([worn_pass[..], worn_pass[..], clean_pass[..]], 2, 0) fails :conflict
 }
-
-// ---- A slow model, made from the rules alone, which tries every stretch of a pass ----
-
-fn model_jobs(pass: [Int]) -> Set<List<u8>> {
-  var jobs = Set<List<u8>>()
-  for first in 1..pass.size by 2 {
-    for last in first + 6..pass.size by 2 {
-      if 11 * pass[first - 1] < 7 * pass[first..first + 6].sum() { continue }
-      if 11 * pass[last + 1] < 7 * pass[last - 5..last + 1].sum() { continue }
-      job = decode(pass[first..last + 1]) catch _ { continue }
-      jobs.add(job)
-    }
-  }
-
-  jobs
-}
-
-fn model_clean(pass: [Int], speck_size: Int) -> List<Int> {
-  var widths = copy pass
-  for first_of_shade in [2, 1] {
-    var at = first_of_shade
-    while at < widths.size - 1 {
-      if widths[at] <= speck_size {
-        widths[at - 1] += widths[at] + widths[at + 1]
-        widths.remove_range(at, at + 2)
-      } else {
-        at += 2
-      }
-    }
-  }
-
-  widths
-}
-
-type Answer = given(Sighting) | refused(PassError)
-
-fn model_answer(passes: [List<Int>], needed: Int, speck_size: Int) -> Answer {
-  var jobs = Set<List<u8>>(), pass_count = 0
-  for pass in passes {
-    shown = model_jobs(pass).union(model_jobs(model_clean(pass, speck_size)))
-    if shown.size > 0 { pass_count += 1 }
-    jobs.add_all(shown)
-  }
-
-  if jobs.size > 1 { return :refused(:conflict) }
-  if pass_count < needed { return :refused(:too_few_passes(pass_count)) }
-  :given(Sighting { job: jobs.keys()[0], pass_count })
-}
-
-fn answer(passes: [List<Int>], needed: Int, speck_size: Int) -> Answer {
-  sighting = read_passes(passes.map(pass => pass[..]), needed, speck_size) catch error {
-    return :refused(error)
-  }
-
-  :given(sighting)
-}
-
-// Returns something dark at both ends that a sweep might cross, which is most often job 42.
-fn random_mark() -> List<Int> {
-  mark = match Sim.below(16) {
-    0 => pass_of("Q")
-    1 => pass_of("G")
-    2 => bars.draw([105, 42, 105, 42, 44], 10)  // A start within a code.
-    3 => pass_of("P")[..1 + 2 * Sim.below(12)].map(width => width)
-    4..=7 => [1 + Sim.below(40)]
-    else => pass_of("P")
-  }
-
-  if Sim.below(2) == 0 { mark } else { mark.reversed() }
-}
-
-// The gaps are near the least margin, and the flaws are near the speck sizes that are tried.
-fn random_pass() -> List<Int> {
-  gaps = [1, 20, 69, 70, 100, 100, 100]
-  var pass: List<Int> = [sim.one_of(gaps) - Sim.below(2)]
-  for _ in 0..Sim.below(4) { pass.append(random_mark() + [sim.one_of(gaps)]) }
-
-  for _ in 0..Sim.below(4) {
-    at = Sim.below(pass.size)
-    flaw = 1 + Sim.below(4)
-    if pass[at] < flaw + 2 { continue }
-
-    before = 1 + Sim.below(pass[at] - flaw - 1)
-    pass[at] -= before + flaw
-    pass.insert(at, flaw)
-    pass.insert(at, before)
-  }
-
-  pass
-}
-
-type Few = Int where 1 <= it <= 3
 
 test "passes give the model's answer, in any order and either direction" (count: Few, needed: Few) {
   passes = List.filled_by(count, _ => random_pass())

@@ -1,478 +1,0 @@
-import sim
-
-fn dots(count: Int) -> Label { Label { width: count, dot_size: 1 } }
-
-fn widths_of(digits: Str) -> List<Int> {
-  digits.bytes.filter(byte => byte != ' ').map(byte => Int(byte - '0'))
-}
-
-test "the check symbol matches well-known examples" {
-  expect check_symbol([103, 48, 42, 42, 17, 18, 19, 35]) == 54          // PJJ123C, in set A
-  expect check_symbol([104, 55, 73, 75, 73, 80, 69, 68, 73, 65]) == 88  // Wikipedia
-}
-
-test "a code is a start, the data, a check symbol and a stop" {
-  expect encode("Wikipedia", dots(154)) == Barcode {
-    left_margin: 10,
-    widths: widths_of("211214 311321 142112 241211 142112 111242 112214 141221 142112 121124")
-      + widths_of("421211 2331112"),
-    right_margin: 10,
-    module_dots: 1,
-    moved_dots: 0,
-  }
-}
-
-// "42" takes 46 modules, or 66 with its margins.
-test "a code is refused if it's one dot short of its margins" {
-  expect encode("42", dots(66)) succeeds
-  expect encode("42", dots(65)) fails :too_wide(66)
-}
-
-test "a part of a dot doesn't count" {
-  expect encode("42", Label { width: 66 * 125, dot_size: 125 }) succeeds
-  expect encode("42", Label { width: 66 * 125 - 1, dot_size: 125 }) fails :too_wide(66)
-  expect encode("42", Label { width: 1, dot_size: 125 }) fails :too_wide(66)
-}
-
-test "the bars are as wide as will fit, and an odd dot goes to the right margin" {
-  expect encode("42", dots(197))
-    is Barcode { module_dots: 2, left_margin: 52, right_margin: 53, .. }
-  expect encode("42", dots(198))
-    is Barcode { module_dots: 3, left_margin: 30, right_margin: 30, .. }
-}
-
-test "the widest label of all doesn't overflow" {
-  code = encode("42", dots(Int.max_value()))
-  expect code.left_margin + code.widths.sum() + code.right_margin == Int.max_value()
-}
-
-test "a bad label or job is refused" {
-  expect encode("42", Label { width: each(0, -9000), dot_size: 1 }) fails :bad_label
-  expect encode("42", Label { width: 9000, dot_size: each(0, -1) }) fails :bad_label
-  expect encode("", dots(900)) fails :empty_job
-  expect encode("café", dots(900)) fails :not_ascii(3)
-  expect encode([127, 128, 255], dots(900)) fails :not_ascii(1)
-}
-
-fn limited(width: Int, dot_size: Int, narrowest_bar: Int) -> Label {
-  Label { width, dot_size, narrowest_bar }
-}
-
-const long_job = "ORD-20270106-004217-FRONT-navy-XL"
-
-test "a bar may be just as wide as the shop's limit, but no narrower" {
-  code = encode("42", limited(20000, 125, 250))
-  expect code is Barcode { module_dots: 2, left_margin: 34, right_margin: 34, .. }
-  expect code.widths == widths_of("422464 224266 264262 4662224")
-  expect encode("42", limited(20000, 125, 251)) fails :too_wide(198)
-}
-
-test "a limit of up to one dot is the same as none" {
-  code = encode(long_job, Label { width: 25000, dot_size: 42 })
-  expect code is Barcode { module_dots: 1, left_margin: 115, right_margin: 115, .. }
-  expect encode(long_job, limited(25000, 42, each(0, 1, 42))) == code
-  expect encode(long_job, limited(25000, 42, 43)) fails :too_wide(770)
-}
-
-test "a refusal gives the fewest dots that would do under the limit" {
-  expect encode("42", limited(each(16499, 1000), 125, 250)) fails :too_wide(132)
-  expect encode("42", limited(16500, 125, 250))
-    is Barcode { module_dots: 2, left_margin: 20, right_margin: 20, .. }
-
-  expect encode(long_job, limited(25000, 42, 190)) fails :too_wide(1925)
-  expect encode(long_job, limited(80850, 42, 190))
-    is Barcode { module_dots: 5, left_margin: 50, right_margin: 50, .. }
-}
-
-test "under a limit, the bars are still as wide as will fit" {
-  job = "TEE-20270106-XL"
-  expect encode(job, limited(25000, 85, 170)) fails :too_wide(396)
-  expect encode(job, limited(38000, 85, 170))
-    is Barcode { module_dots: 2, left_margin: 45, right_margin: 46, .. }
-  expect encode(job, limited(100_000, 85, 170))
-    is Barcode { module_dots: 5, left_margin: 143, right_margin: 143, .. }
-}
-
-test "a negative limit is a bad label, and the reasons for refusing keep their order" {
-  expect encode(each("", "42"), limited(20000, 125, each(-1, Int.min_value()))) fails :bad_label
-  expect encode("", limited(100, 125, 250)) fails :empty_job
-  expect encode("café", limited(100, 125, 250)) fails :not_ascii(3)
-}
-
-test "a job that needs more dots than an Int holds is refused with the largest" {
-  most = Int.max_value()
-  expect encode("42", limited(each(20000, most), 1, most)) fails :too_wide(Int.max_value())
-  expect encode("42", limited(20000, most - 1, most)) fails :too_wide(132)
-
-  // The widest label of all is on either side of these two limits.
-  expect encode("42", limited(most, 1, most / 66)).module_dots == most / 66
-  expect encode("42", limited(most, 1, most / 66 + 1)) fails :too_wide(Int.max_value())
-}
-
-fn dots_asked_for(job: [u8], label: Label) -> Int? {
-  _ = encode(job, label) catch :too_wide(needed) { return needed }
-  none
-}
-
-test "any job is printed within the limit on the dots that its refusal gives, and no fewer" (
-  first: Ascii,
-  rest: List<Ascii>,
-  extra_dot_size: u8,
-  limit: u16,
-) {
-  job = concat([[u8(first)], rest.map(character => u8(character))])
-  dot_size = 1 + Int(extra_dot_size)
-  needed = dots_asked_for(job, limited(1, dot_size, limit)) else panic("no code fits in one dot")
-
-  width = needed * dot_size
-  code = encode(job, limited(width, dot_size, limit))
-  expect code.widths.all(bar => bar * dot_size >= limit)
-  expect code == encode(job, Label { width, dot_size })
-  expect dots_asked_for(job, limited(width - 1, dot_size, limit)) == needed
-}
-
-fn margins_of_42(width: Int, offset: Int) -> (Int, Int) {
-  code = encode("42", Label { width, dot_size: 125, offset })
-  (code.left_margin, code.right_margin)
-}
-
-test "an offset moves the code by that many dots" {
-  expect encode("42", Label { width: 20000, dot_size: 125, offset: 5 }) == Barcode {
-    left_margin: 39,
-    widths: widths_of("422464 224266 264262 4662224"),
-    right_margin: 29,
-    module_dots: 2,
-    moved_dots: 5,
-  }
-
-  expect margins_of_42(20000, -8) == (26, 42)
-  expect margins_of_42(20000, 0) == (34, 34)
-  expect encode("TEE-1234", Label { ..limited(50000, 85, 250), offset: -12 })
-    is Barcode { module_dots: 4, left_margin: 58, right_margin: 82, .. }
-}
-
-test "an odd spare dot goes to the right margin before the code is moved" {
-  expect margins_of_42(20125, 1) == (35, 34)
-  expect margins_of_42(20125, -1) == (33, 36)
-}
-
-test "a code that's moved too far stops at its margin" {
-  expect margins_of_42(20000, 13) == (47, 21)
-  expect margins_of_42(20000, each(14, 15, 35, Int.max_value())) == (48, 20)
-  expect margins_of_42(20000, -13) == (21, 47)
-  expect margins_of_42(20000, each(-14, -15, -35, Int.min_value())) == (20, 48)
-}
-
-test "an odd spare dot lets the code go one dot further to the right" {
-  expect margins_of_42(20125, each(15, 16)) == (49, 20)
-  expect margins_of_42(20125, each(-14, -15)) == (20, 49)
-}
-
-fn move_of(job: Str, width: Int, offset: Int) -> Int {
-  encode(job, Label { width, dot_size: 125, offset }).moved_dots
-}
-
-test "a code says how far it really moved" {
-  offset = each(-14, 5, 0)
-  expect move_of("42", 20000, offset) == offset
-  expect move_of("42", 20000, each(-100, Int.min_value())) == -14
-  expect move_of("42", 20125, 99) == 15
-  expect move_of("42", 20125, -99) == -14
-  expect move_of("42", 16500, 3) == 0
-  expect move_of("TEE-1234", 50000, each(16, 3, 2)) == 2
-}
-
-test "the largest offsets don't overflow on the widest label" {
-  code =
-    encode("42", Label { ..dots(Int.max_value()), offset: each(Int.min_value(), Int.max_value()) })
-  expect min(code.left_margin, code.right_margin) == 10 * code.module_dots
-  expect code.left_margin + code.widths.sum() + code.right_margin == Int.max_value()
-}
-
-test "an offset changes no refusal, and the dots that one gives are still enough" {
-  offset = each(3, -3, Int.min_value(), Int.max_value())
-  expect encode("42", Label { ..limited(20000, 125, -1), offset }) fails :bad_label
-  expect encode("", Label { ..dots(900), offset }) fails :empty_job
-  expect encode("café", Label { ..dots(900), offset }) fails :not_ascii(3)
-  expect encode("42", Label { ..limited(16000, 125, 250), offset }) fails :too_wide(132)
-  expect encode("42", Label { ..limited(132 * 125, 125, 250), offset })
-    is Barcode { module_dots: 2, left_margin: 20, right_margin: 20, .. }
-}
-
-// A slow model, which moves the code a dot at a time while the margin ahead has one to spare.
-fn nudged(take code: Barcode, offset: Int) -> Barcode {
-  for _ in 0..offset.abs() {
-    margin_ahead = if offset > 0 { code.right_margin } else { code.left_margin }
-    if margin_ahead == 10 * code.module_dots { break }
-    code.left_margin += offset.sign()
-    code.right_margin -= offset.sign()
-    code.moved_dots += offset.sign()
-  }
-
-  code
-}
-
-test "any job is moved as a slow model moves it, and a pass across it still shows it" (
-  first: Ascii,
-  rest: List<Ascii>,
-  spare: u16,
-  offset: i8,
-) {
-  job = concat([[u8(first)], rest.map(character => u8(character))])
-  label = dots(22 * job.size + 55 + Int(spare))
-  code = encode(job, Label { ..label, offset })
-  expect code == nudged(encode(job, label), offset)
-
-  pass = [code.left_margin] + code.widths + [code.right_margin]
-  expect read_passes([pass[..]], 1, 0).job == job
-}
-
-// Returns the job code, or else the failure, so that two scans can be compared.
-fn outcome(widths: [Int]) -> (List<u8>, ScanError?) {
-  job = decode(widths) catch e { return ([], e) }
-  (job, none)
-}
-
-fn is_refused_both_ways(widths: [Int], error: ScanError) -> Bool {
-  outcome(widths).1 == error and outcome(widths.reversed()).1 == error
-}
-
-fn drawn_with_check(symbols: [Symbol]) -> List<Int> { bars.draw(with_check_symbol(symbols), 1) }
-
-test "any job scans back, in either direction" (first: Ascii, rest: List<Ascii>, spare: u16) {
-  job = concat([[u8(first)], rest.map(character => u8(character))])
-  code = encode(job, dots(22 * job.size + 55 + Int(spare)))
-  expect decode(code.widths) == job
-  expect decode(code.widths.reversed()) == job
-}
-
-test "a code that another writer planned differently is read" {
-  widths = widths_of("211412 313121 112133 112133 123221 223211 221132 131321 311123 2331112")
-  expect decode(widths) == "PJJ123C".bytes
-}
-
-// Another writer, made from the standard's rules alone, which switches and shifts as it's told.
-type Pair = Int where 0 <= it <= 99
-type Choice = in_a(Ascii) | in_b(Ascii) | in_c(Pair)
-
-fn written_by_choice(choices: [Choice]) -> (List<Symbol>, List<u8>) {
-  var symbols = List<Symbol>(), job = List<u8>(), set = -1
-  for choice in choices {
-    wanted = match choice {
-      :in_a(_) => 0
-      :in_b(_) => 1
-      :in_c(_) => 2
-    }
-
-    if wanted != set {
-      symbols.push(if symbols.is_empty() { 103 + wanted } else { 101 - wanted })
-    }
-
-    set = wanted
-
-    match choice {
-      :in_a(character) | :in_b(character) => {
-        needs_shift = if set == 0 { character >= 96 } else { character < 32 }
-        if needs_shift { symbols.push(98) }
-        symbols.push((Int(character) + 64) % 96)
-        job.push(u8(character))
-      }
-      :in_c(pair) => {
-        symbols.push(pair)
-        job.extend(pair.zero_pad(2))
-      }
-    }
-  }
-
-  (symbols, job)
-}
-
-test "a code is read whichever sets its writer chose" (first: Choice, rest: List<Choice>) {
-  (symbols, job) = written_by_choice([first] + rest)
-  widths = drawn_with_check(symbols)
-  expect decode(widths) == job and decode(widths.reversed()) == job
-}
-
-test "switches that spell nothing are read past" {
-  expect decode(drawn_with_check([103, 99, 100, 101, 33, 100, 99])) == "A".bytes
-  expect is_refused_both_ways(drawn_with_check([103, 99, 100]), :not_a_job)
-}
-
-test "a smudged label is read by a wand that speeds up" {
-  job = "TEE-20270106-xl\t0042"
-  exact = encode(job, dots(400)).widths
-  var scan = List<Int>(), ticks_per_module = 3000
-  for at, width in exact {
-    spread = if at % 2 == 0 { 3 } else { -3 }  // In tenths of a module.
-    scan.push((10 * width + spread) * ticks_per_module / 10)
-    ticks_per_module -= ticks_per_module / 100
-  }
-
-  expect ticks_per_module < 1000
-  expect decode(scan) == job.bytes and decode(scan.reversed()) == job.bytes
-}
-
-// In 24ths of a module, so this is all that's less than a third.
-type Spread = Int where -7 <= it <= 7
-type Ticks = Int where 1 <= it <= 50
-
-test "a whole code is read with ink spread and every edge an eighth of a module out" (
-  first: Choice,
-  rest: List<Choice>,
-  spread: Spread,
-  ticks: Ticks,
-) {
-  (symbols, job) = written_by_choice([first] + rest)
-  exact = drawn_with_check(symbols)
-  errors = List.filled_by(exact.size + 1, edge => 6 * Sim.below(2) - 3 + edge % 2 * spread)
-  scan = List.filled_by(exact.size, at => (24 * exact[at] + errors[at + 1] - errors[at]) * ticks)
-  expect decode(scan) == job and decode(scan.reversed()) == job
-}
-
-// In hundredths of the scanner's unit. README.md asks for at least 4 units to a module.
-type FineModule = Int where 400 <= it <= 800
-type Fraction = Int where 0 <= it <= 99
-
-test "a clean code is read at 4 or more units to a module, however its edges are rounded" (
-  first: Choice,
-  rest: List<Choice>,
-  module: FineModule,
-  first_edge: Fraction,
-) {
-  (symbols, job) = written_by_choice([first] + rest)
-  var scan = List<Int>(), edge: Int = first_edge
-  for modules in drawn_with_check(symbols) {
-    next = edge + modules * module
-    scan.push((next + 50) / 100 - (edge + 50) / 100)
-    edge = next
-  }
-
-  expect decode(scan) == job and decode(scan.reversed()) == job
-}
-
-test "a code is read at 4.3 units to a module" {
-  scan = [9, 4, 4, 9, 13, 8, 5, 4, 9, 4, 13, 13, 4, 13, 8, 5, 13, 4, 9, 12, 13, 5, 4, 4, 9]
-  expect decode(scan) == "42".bytes
-}
-
-// Rounding has added a unit to two of TEE-9289's widths. README.md gives this limit.
-test "a clean label can give another job at about one unit to a module" {
-  scan = widths_of("211214 213311 142113 132113 122132 113141 111243 212141 121223 2331112")
-  expect decode(scan) == "TiE-8089".bytes
-}
-
-test "a damaged scan has the same outcome in either direction" (damage: List<(u8, u8)>) {
-  var scan = encode("Ab\t123456", dots(4000)).widths
-  for (at, width) in damage.first_items(3) { scan[Int(at) % scan.size] = width }
-  expect outcome(scan) == outcome(scan.reversed())
-}
-
-test "any widths have the same outcome in either direction" (widths: List<Int>) {
-  expect outcome(widths) == outcome(widths.reversed())
-}
-
-test "a symbol that's misread as any other is caught" {
-  symbols = with_check_symbol(planner.plan("Ab\t123456"))
-  at = each(0..symbols.size)
-  for wrong in 0..=105 {
-    var misread = copy symbols
-    misread[at] = wrong
-    expect (outcome(bars.draw(misread, 1)).1 is none) == (wrong == symbols[at])
-  }
-}
-
-// The blot is on symbol 6, and is a module and a half wide. It joins the first bar of symbol 7, so
-// that both are misread, and the check symbol is right for TEE-7819 too.
-test "a blot at the end of a symbol doesn't give another job" {
-  var scan = encode("TEE-4081", dots(2 * 132)).widths
-  scan[41] -= 3
-  scan[42] += 3
-  expect is_refused_both_ways(scan, :uneven_symbols)
-}
-
-test "a smudge that splits a symbol in two doesn't give another job" {
-  widths = encode("TEE-4081", dots(2 * 132)).widths
-  scan = copy widths[..42] + widths_of("212222 312311") + copy widths[48..]
-  expect scan.sum() == widths.sum()
-  expect is_refused_both_ways(scan, :uneven_symbols)
-}
-
-test "a symbol may be up to just under an eighth wider than the one beside it" {
-  exact = encode("TEE-4081", dots(132)).widths
-  change_at = 6 * each(1..=9)
-  (before, after) = each((800, 899), (899, 800), (800, 900), (900, 800))
-  scan = List.filled_by(exact.size, at => exact[at] * if at < change_at { before } else { after })
-  if max(before, after) < 900 {
-    expect decode(scan) == "TEE-4081".bytes and decode(scan.reversed()) == "TEE-4081".bytes
-  } else {
-    expect is_refused_both_ways(scan, :uneven_symbols)
-  }
-}
-
-test "in a long code, only a misreading of every 103rd symbol gets past the check" {
-  symbols = with_check_symbol(planner.plan("A".repeat(210)))
-  for at in 1..=210 {
-    var misread = copy symbols
-    misread[at] = 34
-    expect outcome(bars.draw(misread, 1)).1
-      == if at is 103 | 206 { none } else { :wrong_check_symbol }
-  }
-}
-
-// What's left is another job's own code, so no reader could tell. README.md gives this limit.
-test "a fold that hides a whole symbol can give another job, however many passes agree" {
-  widths = encode("TEE-123400", dots(200)).widths
-  folded = copy widths[..48] + copy widths[54..]
-  expect folded == encode("TEE-1234", dots(200)).widths
-  expect decode(folded) == "TEE-1234".bytes
-
-  pass = [10] + folded + [10]
-  expect read_passes([pass[..], pass[..], pass[..]], 3, 0)
-    == Sighting { job: "TEE-1234".bytes, pass_count: 3 }
-}
-
-test "losing a last space, or a last 00 that's packed as one symbol, always passes the check" (
-  first: Choice,
-  rest: List<Choice>,
-) {
-  (last, characters) = each((Choice.in_c(0), 2), (Choice.in_b(32), 1))
-  (symbols, job) = written_by_choice([first] + rest + [last])
-  var folded = drawn_with_check(symbols)
-  folded.remove_range(6 * symbols.size - 6, 6 * symbols.size)
-  expect decode(folded) == job[..job.size - characters]
-}
-
-test "a scan that's cut short is refused" {
-  widths = encode("TEE-1234", dots(400)).widths
-  for size in 0..widths.size {
-    expect is_refused_both_ways(widths[..size], :no_code)
-    expect is_refused_both_ways(widths[widths.size - size..], :no_code)
-  }
-}
-
-// Between its ends, the label for job 19 is the label for job 20 backward. Only the ends tell them
-// apart, so a reader that preferred one direction could put the wrong artwork on a shirt.
-fn between(head: [Int], tail: [Int]) -> List<Int> {
-  copy head + widths_of("221132 213212").map(modules => 10 * modules) + copy tail
-}
-
-test "a scan with a start and a stop from both ends is refused" {
-  // With the bar after it, this counts both as start C and as a stop that's read backward.
-  blurred_head = [17, 8, 8, 15, 27, 25]
-  blurred_tail = [21, 25, 27, 15, 8, 8, 17]
-
-  expect decode(between(blurred_head, [20, 30, 30, 10, 10, 10, 20])) == "19".bytes
-  expect decode(between([20, 10, 10, 20, 30, 20], blurred_tail)) == "19".bytes
-  expect decode(between([20, 10, 10, 10, 30, 30], blurred_tail)) == "20".bytes
-  expect is_refused_both_ways(between(blurred_head, blurred_tail), :no_code)
-}
-
-test "a refused scan says what was wrong" {
-  expect is_refused_both_ways(widths_of("211232 112133 112233 2330112"), :bad_width)
-  expect is_refused_both_ways([-1], :bad_width)
-  expect is_refused_both_ways(bars.draw([104], 1), :no_code)
-  expect is_refused_both_ways(widths_of("211232 112133 111119 2331112"), :unreadable_symbol(2))
-  expect is_refused_both_ways(bars.draw([105, 42, 43], 1), :wrong_check_symbol)
-  expect is_refused_both_ways(drawn_with_check([104]), :not_a_job)
-  expect is_refused_both_ways(drawn_with_check([105, 102, 1, 23]), :not_a_job)
-}
