@@ -1,5 +1,5 @@
 import sim
-import ./helpers { dots, widths_of }
+import ./helpers { AnyJob, dots, label_for, widths_of }
 
 // In 24ths of a module, so this is all that's less than a third.
 type Spread = Int where -7 <= it <= 7
@@ -64,9 +64,9 @@ fn written_by_choice(choices: [Choice]) -> (List<Symbol>, List<u8>) {
 
 // ---- Codes that are read ----
 
-test "any job scans back, in either direction" (first: Ascii, rest: List<Ascii>, spare: u16) {
-  job = concat([[u8(first)], rest.map(character => u8(character))])
-  code = encode(job, dots(22 * job.size + 55 + Int(spare)))
+test "any job scans back, in either direction" (any_job: AnyJob, spare: u16) {
+  job = any_job.bytes()
+  code = encode(job, label_for(job, spare))
   expect decode(code.widths) == job
   expect decode(code.widths.reversed()) == job
 }
@@ -87,7 +87,7 @@ test "switches that spell nothing are read past" {
   expect is_refused_both_ways(drawn_with_check([103, 99, 100]), :not_a_job)
 }
 
-test "a smudged label is read by a wand that speeds up" {
+test "a label whose ink has spread is read by a wand that speeds up" {
   job = "TEE-20270106-xl\t0042"
   exact = encode(job, dots(400)).widths
   var scan = List<Int>(), ticks_per_module = 3000

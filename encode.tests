@@ -1,4 +1,4 @@
-import ./helpers { dots, limited, widths_of }
+import ./helpers { AnyJob, dots, limited, widths_of }
 
 const long_job = "ORD-20270106-004217-FRONT-navy-XL"
 
@@ -79,12 +79,11 @@ test "a job that needs more dots than an Int holds is refused with the largest" 
 }
 
 test "any job is printed within the limit on the dots that its refusal gives, and no fewer" (
-  first: Ascii,
-  rest: List<Ascii>,
+  any_job: AnyJob,
   extra_dot_size: u8,
   limit: u16,
 ) {
-  job = concat([[u8(first)], rest.map(character => u8(character))])
+  job = any_job.bytes()
   dot_size = 1 + Int(extra_dot_size)
   needed = dots_asked_for(job, limited(1, dot_size, limit)) else panic("no code fits in one dot")
 

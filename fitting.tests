@@ -1,4 +1,4 @@
-import ./helpers { dots, limited, widths_of }
+import ./helpers { AnyJob, dots, label_for, limited, pass_across, widths_of }
 
 fn margins_of_42(width: Int, offset: Int) -> (Int, Int) {
   code = encode("42", Label { width, dot_size: 125, offset })
@@ -103,16 +103,15 @@ test "an offset changes no refusal, and the dots that one gives are still enough
 }
 
 test "any job is moved as a slow model moves it, and a pass across it still shows it" (
-  first: Ascii,
-  rest: List<Ascii>,
+  any_job: AnyJob,
   spare: u16,
   offset: i8,
 ) {
-  job = concat([[u8(first)], rest.map(character => u8(character))])
-  label = dots(22 * job.size + 55 + Int(spare))
+  job = any_job.bytes()
+  label = label_for(job, spare)
   code = encode(job, Label { ..label, offset })
   expect code == nudged(encode(job, label), offset)
 
-  pass = [code.left_margin] + code.widths + [code.right_margin]
+  pass = pass_across(code)
   expect read_passes([pass[..]], 1, 0).job == job
 }

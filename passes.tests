@@ -1,4 +1,5 @@
 import sim
+import ./helpers { AnyJob, dots, label_for, pass_across }
 
 // The codes for jobs 42 and 43, and a GS1 code, at 10 to a module.
 const code_42 = "20 10 10 20 30 20 10 10 20 10 30 30 10 30 20 10 30 10 20 30 30 10 10 10 20"
@@ -171,8 +172,8 @@ test "no passes, or a blank one, are too few" {
 }
 
 test "the widest pass of all doesn't overflow" {
-  code = encode("42", Label { width: Int.max_value(), dot_size: 1 })
-  pass = [code.left_margin] + code.widths + [code.right_margin]
+  code = encode("42", dots(Int.max_value()))
+  pass = pass_across(code)
   expect read_passes([pass[..]], 1, 0) == seen("42", 1)
 }
 
@@ -219,7 +220,7 @@ test "a job that only shows when its pass is cleaned is a conflict too" {
 // The start symbol is worn down to three slivers, a gap that's wide enough for a margin, and a blot
 // on the next bar, which makes that symbol look like start C. README.md gives this limit.
 test "damage that makes a margin within a code can give another job, if every pass sees it" {
-  clean = encode("polo-0090", Label { width: 1430, dot_size: 1 }).widths
+  clean = encode("polo-0090", dots(1430)).widths
   worn = [4, 4, 4, 4, 4, 79, 21] + clean[7..]
   expect decode(worn) fails :no_code
 
@@ -246,14 +247,13 @@ test "any pass is cleaned as the model cleans it" (speck_size: u8) {
 }
 
 test "a label that's printed here is read, whatever lies beyond its margins" (
-  first: Ascii,
-  rest: List<Ascii>,
+  any_job: AnyJob,
   cloth: List<(u8, u8)>,
   spare: u8,
 ) {
-  job = concat([[u8(first)], rest.map(character => u8(character))])
-  code = encode(job, Label { width: 22 * job.size + 55 + Int(spare), dot_size: 1 })
+  job = any_job.bytes()
+  code = encode(job, label_for(job, spare))
   beyond = cloth.flat_map(((light, dark)) => [1 + Int(light), 1 + Int(dark)])
-  pass = beyond + [code.left_margin] + code.widths + [code.right_margin] + beyond.reversed()
+  pass = beyond + pass_across(code) + beyond.reversed()
   expect answer([pass, pass.reversed()], 2, 0) == :given(Sighting { job, pass_count: 2 })
 }
