@@ -1,12 +1,9 @@
 import ./helpers { AnyJob, dots, label_for, limited, pass_across, widths_of }
 
-fn margins_of_42(width: Int, offset: Int) -> (Int, Int) {
-  code = encode("42", Label { width, dot_size: 125, offset })
-  (code.left_margin, code.right_margin)
-}
-
-fn move_of(job: Str, width: Int, offset: Int) -> Int {
-  encode(job, Label { width, dot_size: 125, offset }).moved_dots
+// Returns the left margin, the right margin and the move that's reported, with dots of 125.
+fn placement(job: Str, width: Int, offset: Int) -> (Int, Int, Int) {
+  code = encode(job, Label { width, dot_size: 125, offset })
+  (code.left_margin, code.right_margin, code.moved_dots)
 }
 
 // A slow model, which moves the code a dot at a time while the margin ahead has one to spare.
@@ -52,37 +49,29 @@ test "an offset moves the code by that many dots" {
     moved_dots: 5,
   }
 
-  expect margins_of_42(20000, -8) == (26, 42)
-  expect margins_of_42(20000, 0) == (34, 34)
+  expect placement("42", 20000, -8) == (26, 42, -8)
+  expect placement("42", 20000, 0) == (34, 34, 0)
   expect encode("TEE-1234", Label { ..limited(50000, 85, 250), offset: -12 })
     is Barcode { module_dots: 4, left_margin: 58, right_margin: 82, .. }
 }
 
 test "an odd spare dot goes to the right margin before the code is moved" {
-  expect margins_of_42(20125, 1) == (35, 34)
-  expect margins_of_42(20125, -1) == (33, 36)
+  expect placement("42", 20125, 1) == (35, 34, 1)
+  expect placement("42", 20125, -1) == (33, 36, -1)
 }
 
-test "a code that's moved too far stops at its margin" {
-  expect margins_of_42(20000, 13) == (47, 21)
-  expect margins_of_42(20000, each(14, 15, 35, Int.max_value())) == (48, 20)
-  expect margins_of_42(20000, -13) == (21, 47)
-  expect margins_of_42(20000, each(-14, -15, -35, Int.min_value())) == (20, 48)
+test "a code that's moved too far stops at its margin, and says how far it really moved" {
+  expect placement("42", 20000, 13) == (47, 21, 13)
+  expect placement("42", 20000, each(14, 15, 35, Int.max_value())) == (48, 20, 14)
+  expect placement("42", 20000, -13) == (21, 47, -13)
+  expect placement("42", 20000, each(-14, -15, -35, -100, Int.min_value())) == (20, 48, -14)
+  expect placement("42", 16500, 3) == (20, 20, 0)
+  expect placement("TEE-1234", 50000, each(2, 3, 16)) == (34, 30, 2)
 }
 
 test "an odd spare dot lets the code go one dot further to the right" {
-  expect margins_of_42(20125, each(15, 16)) == (49, 20)
-  expect margins_of_42(20125, each(-14, -15)) == (20, 49)
-}
-
-test "a code says how far it really moved" {
-  offset = each(-14, 5, 0)
-  expect move_of("42", 20000, offset) == offset
-  expect move_of("42", 20000, each(-100, Int.min_value())) == -14
-  expect move_of("42", 20125, 99) == 15
-  expect move_of("42", 20125, -99) == -14
-  expect move_of("42", 16500, 3) == 0
-  expect move_of("TEE-1234", 50000, each(16, 3, 2)) == 2
+  expect placement("42", 20125, each(15, 16, 99)) == (49, 20, 15)
+  expect placement("42", 20125, each(-14, -15, -99)) == (20, 49, -14)
 }
 
 test "the largest offsets don't overflow on the widest label" {
