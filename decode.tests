@@ -1,5 +1,5 @@
 import sim
-import ./helpers { AnyJob, dots, label_for, widths_of }
+import ./helpers { AnyJob, Outcome, dots, label_for, outcome_of, widths_of }
 
 // In 24ths of a module, so this is all that's less than a third.
 type Spread = Int where -7 <= it <= 7
@@ -9,14 +9,12 @@ type Ticks = Int where 1 <= it <= 50
 type FineModule = Int where 400 <= it <= 800
 type Fraction = Int where 0 <= it <= 99
 
-// Returns the job code, or else the failure, so that two scans can be compared.
-fn outcome(widths: [Int]) -> (List<u8>, ScanError?) {
-  job = decode(widths) catch e { return ([], e) }
-  (job, none)
+fn decode_outcome(widths: [Int]) -> Outcome<List<u8>, ScanError> {
+  outcome_of(() => decode(widths))
 }
 
 fn is_refused_both_ways(widths: [Int], error: ScanError) -> Bool {
-  outcome(widths).1 == error and outcome(widths.reversed()).1 == error
+  decode_outcome(widths) == :refused(error) and decode_outcome(widths.reversed()) == :refused(error)
 }
 
 fn drawn_with_check(symbols: [Symbol]) -> List<Int> { bars.draw(with_check_symbol(symbols), 1) }
@@ -147,11 +145,11 @@ test "a clean label can give another job at about one unit to a module" {
 test "a damaged scan has the same outcome in either direction" (damage: List<(u8, u8)>) {
   var scan = encode("Ab\t123456", dots(4000)).widths
   for (at, width) in damage.first_items(3) { scan[Int(at) % scan.size] = width }
-  expect outcome(scan) == outcome(scan.reversed())
+  expect decode_outcome(scan) == decode_outcome(scan.reversed())
 }
 
 test "any widths have the same outcome in either direction" (widths: List<Int>) {
-  expect outcome(widths) == outcome(widths.reversed())
+  expect decode_outcome(widths) == decode_outcome(widths.reversed())
 }
 
 test "a symbol that's misread as any other is caught" {
@@ -160,7 +158,7 @@ test "a symbol that's misread as any other is caught" {
   for wrong in 0..=105 {
     var misread = copy symbols
     misread[at] = wrong
-    expect (outcome(bars.draw(misread, 1)).1 is none) == (wrong == symbols[at])
+    expect (decode_outcome(bars.draw(misread, 1)) is :given(_)) == (wrong == symbols[at])
   }
 }
 
@@ -197,8 +195,12 @@ test "in a long code, only a misreading of every 103rd symbol gets past the chec
   for at in 1..=210 {
     var misread = copy symbols
     misread[at] = 34
-    expect outcome(bars.draw(misread, 1)).1
-      == if at is 103 | 206 { none } else { :wrong_check_symbol }
+    outcome = decode_outcome(bars.draw(misread, 1))
+    expect if at is 103 | 206 {
+      outcome is :given(_)
+    } else {
+      outcome == :refused(:wrong_check_symbol)
+    }
   }
 }
 

@@ -31,3 +31,10 @@ pub fn label_for(job: [u8], spare: Int) -> Label {
 pub fn pass_across(code: Barcode) -> List<Int> {
   [code.left_margin] + code.widths + [code.right_margin]
 }
+
+// A call's result or its refusal, as one value that can be compared with another call's.
+pub type Outcome<T, E> = given(T) | refused(E)
+
+pub fn outcome_of<T: Owned, E: Owned>(call: fn() -> T fails E) -> Outcome<T, E> {
+  :given(call() catch error { return :refused(error) })
+}

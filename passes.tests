@@ -1,5 +1,5 @@
 import sim
-import ./helpers { AnyJob, dots, label_for, pass_across }
+import ./helpers { AnyJob, Outcome, dots, label_for, outcome_of, pass_across }
 
 // The codes for jobs 42 and 43, and a GS1 code, at 10 to a module.
 const code_42 = "20 10 10 20 30 20 10 10 20 10 30 30 10 30 20 10 30 10 20 30 30 10 10 10 20"
@@ -28,14 +28,8 @@ fn code_42_with(at: Size, widths: Str) -> Text {
   words.join(" ")
 }
 
-type Answer = given(Sighting) | refused(PassError)
-
-fn answer(passes: [List<Int>], needed: Int, speck_size: Int) -> Answer {
-  sighting = read_passes(passes.map(pass => pass[..]), needed, speck_size) catch error {
-    return :refused(error)
-  }
-
-  :given(sighting)
+fn read_outcome(passes: [List<Int>], needed: Int, speck_size: Int) -> Outcome<Sighting, PassError> {
+  outcome_of(() => read_passes(passes.map(pass => pass[..]), needed, speck_size))
 }
 
 // Returns something dark at both ends that a sweep might cross, which is most often job 42.
@@ -107,7 +101,11 @@ fn model_clean(pass: [Int], speck_size: Int) -> List<Int> {
   widths
 }
 
-fn model_answer(passes: [List<Int>], needed: Int, speck_size: Int) -> Answer {
+fn model_outcome(
+  passes: [List<Int>],
+  needed: Int,
+  speck_size: Int,
+) -> Outcome<Sighting, PassError> {
   var jobs = Set<List<u8>>(), pass_count = 0
   for pass in passes {
     shown = model_jobs(pass).union(model_jobs(model_clean(pass, speck_size)))
@@ -233,12 +231,12 @@ test "damage that makes a margin within a code can give another job, if every pa
 test "passes give the model's answer, in any order and either direction" (count: Few, needed: Few) {
   passes = List.filled_by(count, _ => random_pass())
   speck_size = sim.one_of([0, 1, 2, 3, 4, 4, 10, 20])
-  wanted = model_answer(passes, needed, speck_size)
-  expect answer(passes, needed, speck_size) == wanted
+  wanted = model_outcome(passes, needed, speck_size)
+  expect read_outcome(passes, needed, speck_size) == wanted
 
   var turned = passes.map(pass => if Sim.below(2) == 0 { pass } else { pass.reversed() })
   turned.swap(0, Sim.below(count))
-  expect answer(turned, needed, speck_size) == wanted
+  expect read_outcome(turned, needed, speck_size) == wanted
 }
 
 test "any pass is cleaned as the model cleans it" (speck_size: u8) {
@@ -255,5 +253,5 @@ test "a label that's printed here is read, whatever lies beyond its margins" (
   code = encode(job, label_for(job, spare))
   beyond = cloth.flat_map(((light, dark)) => [1 + Int(light), 1 + Int(dark)])
   pass = beyond + pass_across(code) + beyond.reversed()
-  expect answer([pass, pass.reversed()], 2, 0) == :given(Sighting { job, pass_count: 2 })
+  expect read_outcome([pass, pass.reversed()], 2, 0) == :given(Sighting { job, pass_count: 2 })
 }
