@@ -225,6 +225,11 @@ Of all three:
 | bars.stet | The pattern table, and drawing |
 | measure.stet | Recognizing a symbol from measured widths |
 | specs/ | The terms in which the claims of the three calls are stated |
-| proofs/ | The longer proofs. The rules about the narrowest bar, label stock and the offset are in fitting.stet, those about scanning back in shirtcode.stet, the limits on a print in tolerance.stet, the rules about a smudge in smudge.stet, and those about the direction and order of passes and a clean label in sweeps.stet |
+| proofs/fitting.stet | The rules about the narrowest bar, label stock and the offset |
+| proofs/reading_back.stet | The rules about which scans are read, in either direction |
+| proofs/tolerance.stet | The limits on a print, and why a symbol within them is recognized |
+| proofs/smudge.stet | The rules about a smudge, which rest on proofs/neighbor.stet |
+| proofs/sweeps.stet | The rules about the direction and order of passes, and a pass across a clean label |
+| The rest of proofs/ | The lemmas behind the claims in the file of the same name |
 | hosts/c/ | The small caller, and the tests in C |
 | test/ | Scripts that run the tests in C and this page's examples |

@@ -4,7 +4,7 @@
 // known by the widths of each bar and space together. Those are measured against the symbol's own
 // width, so the unit doesn't matter, and the scanner's speed may change gradually.
 
-part proofs/measure, proofs/tolerance
+part proofs/measure, proofs/tolerance, proofs/neighbor
 
 import ./bars { symbol_modules }
 import ./sets { Symbol }

@@ -10,7 +10,8 @@ part encode, fitting, check_symbol, decode, passes
 // there to check it, so don't merge the two.
 part specs/encode, specs/check_symbol, specs/decode, specs/passes
 
-part proofs/fitting, proofs/passes, proofs/shirtcode, proofs/smudge, proofs/sweeps
+// The longer proofs. README.md says which rules are in each.
+part proofs/fitting, proofs/reading_back, proofs/smudge, proofs/passes, proofs/sweeps
 
 import ./bars
 import ./measure

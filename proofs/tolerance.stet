@@ -3,6 +3,8 @@
 
 part of measure
 
+// ---- The limits ----
+
 // Its lengths are in a unit that's `subdivisions` times finer than the scan's, so a module needn't
 // be a whole number of the scanner's ticks.
 pub spec data Distortion {
@@ -49,6 +51,8 @@ pub spec fn edge_error(widths: [Int], pattern: [Int], blur: Distortion, edge: In
   measured - printed
 }
 
+// ---- A print with no edge out ----
+
 // Whether no edge is out. Spread doesn't matter, since it cancels out of any two neighbors.
 pub spec fn is_sharp(widths: [Int], pattern: [Int], module: Int) -> Bool {
   widths.size == 6 and pattern.size == 6 and every at in 0..5 {
@@ -68,6 +72,22 @@ pub proof fn exact_is_legible(widths: [Int], pattern: [Int], module_dots: Int) {
 
   prove is_tolerable(exact) and is_distorted(widths, pattern, exact)
 }
+
+pub proof fn sharp_total(widths: [Int], pattern: [Int], module: Int) {
+  require bars.is_pattern(pattern), is_sharp(widths, pattern, module)
+
+  claim widths.sum() == 11 * module
+
+  sum_of_six(widths)
+}
+
+proof fn sum_of_six(widths: [Int]) {
+  require widths.size == 6
+
+  claim widths.sum() == widths[0] + widths[1] + widths[2] + widths[3] + widths[4] + widths[5]
+}
+
+// ---- Symbols within the limits are evenly sized ----
 
 // Spread cancels out of a whole symbol, which leaves its first and last edges.
 pub spec fn is_total_near(total: Int, blur: Distortion) -> Bool {
@@ -96,71 +116,7 @@ pub proof fn gradual_is_evenly_sized(
   claim are_evenly_sized(first, second)
 }
 
-// Whether a symbol is as it was, but that its first bar or its last space has taken `gain` from the
-// symbol beside it.
-pub spec fn has_gained(widths: [Int], smudged: [Int], gain: Int) -> Bool {
-  widths.size == 6
-    and smudged.size == 6
-    and (every at in 1..5 { smudged[at] == widths[at] })
-    and smudged[0] >= widths[0]
-    and smudged[5] >= widths[5]
-    and smudged[0] + smudged[5] == widths[0] + widths[5] + gain
-}
-
-// Up to 11/17 of a module, every two neighbors still round to what they did.
-pub proof fn small_gain_keeps_symbol(
-  widths: [Int],
-  symbol: Symbol,
-  module: Int,
-  smudged: [Int],
-  seen: Symbol,
-  gain: Int,
-) {
-  require is_sharp(widths, bars.pattern(symbol), module), has_gained(widths, smudged, gain)
-  require 17 * gain < 11 * module, counts_as(smudged, bars.pattern(seen))
-
-  claim seen == symbol
-
-  pattern = bars.pattern(symbol)
-  other = bars.pattern(seen)
-  sharp_total(widths, pattern, module)
-  prove smudged.sum() == 11 * module + gain
-  prove every at in 0..4 { other[at] + other[at + 1] == pattern[at] + pattern[at + 1] } by {
-    gained_pair_rounds(
-      smudged[at] + smudged[at + 1],
-      pattern[at] + pattern[at + 1],
-      other[at] + other[at + 1],
-      module,
-      gain,
-    )
-  }
-
-  prove shape_of(other) == shape_of(pattern)
-  shape_is_its_own(symbol)
-  shape_is_its_own(seen)
-}
-
-pub proof fn sharp_total(widths: [Int], pattern: [Int], module: Int) {
-  require bars.is_pattern(pattern), is_sharp(widths, pattern, module)
-
-  claim widths.sum() == 11 * module
-
-  sum_of_six(widths)
-}
-
-proof fn sum_of_six(widths: [Int]) {
-  require widths.size == 6
-
-  claim widths.sum() == widths[0] + widths[1] + widths[2] + widths[3] + widths[4] + widths[5]
-}
-
-proof fn gained_pair_rounds(part: Int, modules: Int, seen: Int, module: Int, gain: Int) {
-  require 2 <= modules <= 8, 2 <= seen <= 8, 0 <= 17 * gain < 11 * module
-  require modules * module <= part <= modules * module + gain
-  require rounds_to(part, 11 * module + gain, seen)
-
-  claim seen == modules
-}
+// ---- A symbol or a stop within the limits is recognized ----
 
 pub proof fn legible_symbol_counts(widths: [Int], pattern: [Int]) {
   require bars.is_pattern(pattern), is_legible(widths, pattern)

@@ -1,4 +1,5 @@
-// The rules that are about two calls.
+// The rules about which scans `decode` reads: a label from `encode`, another writer's code and a
+// print that's within the limits, each in either direction.
 
 part of shirtcode
 
