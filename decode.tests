@@ -3,7 +3,9 @@ import ./helpers { AnyJob, Outcome, dots, label_for, outcome_of, widths_of }
 
 // In 24ths of a module, so this is all that's less than a third.
 type Spread = Int where -7 <= it <= 7
-type Ticks = Int where 1 <= it <= 50
+
+// The scanner's units to a 24th of a module.
+type Scale = Int where 1 <= it <= 50
 
 // In hundredths of the scanner's unit. README.md asks for at least 4 units to a module.
 type FineModule = Int where 400 <= it <= 800
@@ -88,14 +90,14 @@ test "switches that spell nothing are read past" {
 test "a label whose ink has spread is read by a wand that speeds up" {
   job = "TEE-20270106-xl\t0042"
   exact = encode(job, dots(400)).widths
-  var scan = List<Int>(), ticks_per_module = 3000
+  var scan = List<Int>(), units_per_module = 3000
   for at, width in exact {
     spread = if at % 2 == 0 { 3 } else { -3 }  // In tenths of a module.
-    scan.push((10 * width + spread) * ticks_per_module / 10)
-    ticks_per_module -= ticks_per_module / 100
+    scan.push((10 * width + spread) * units_per_module / 10)
+    units_per_module -= units_per_module / 100
   }
 
-  expect ticks_per_module < 1000
+  expect units_per_module < 1000
   expect decode(scan) == job.bytes and decode(scan.reversed()) == job.bytes
 }
 
@@ -103,12 +105,12 @@ test "a whole code is read with ink spread and every edge an eighth of a module 
   first: Choice,
   rest: List<Choice>,
   spread: Spread,
-  ticks: Ticks,
+  scale: Scale,
 ) {
   (symbols, job) = written_by_choice([first] + rest)
   exact = drawn_with_check(symbols)
   errors = List.filled_by(exact.size + 1, edge => 6 * Sim.below(2) - 3 + edge % 2 * spread)
-  scan = List.filled_by(exact.size, at => (24 * exact[at] + errors[at + 1] - errors[at]) * ticks)
+  scan = List.filled_by(exact.size, at => (24 * exact[at] + errors[at + 1] - errors[at]) * scale)
   expect decode(scan) == job and decode(scan.reversed()) == job
 }
 

@@ -76,21 +76,21 @@ pub proof fn steady_code_is_read(
   widths: [Int],
   symbols: [Symbol],
   job: [u8],
-  blurs: [measure.Distortion],
+  distortions: [measure.Distortion],
 ) {
-  require widths.size <= Size.max_items(), is_steady_print(widths, symbols, blurs)
+  require widths.size <= Size.max_items(), is_steady_print(widths, symbols, distortions)
   require carries(symbols, job)
 
   claim decode(widths) == job and decode(widths.reversed()) == job
 
   prove every at in 0..=symbols.size {
-    measure.is_total_near(widths[6 * at..6 * at + 6].sum(), blurs[at])
+    measure.is_total_near(widths[6 * at..6 * at + 6].sum(), distortions[at])
   } by {
     if at < symbols.size {
-      measure.total_is_near(widths[6 * at..6 * at + 6], bars.pattern(symbols[at]), blurs[at])
+      measure.total_is_near(widths[6 * at..6 * at + 6], bars.pattern(symbols[at]), distortions[at])
     } else {
       // The stop is measured without its last bar.
-      measure.total_is_near(widths[widths.size - 7..], bars.stop_pattern, blurs[at])
+      measure.total_is_near(widths[widths.size - 7..], bars.stop_pattern, distortions[at])
     }
   }
 
@@ -100,8 +100,8 @@ pub proof fn steady_code_is_read(
     measure.gradual_is_evenly_sized(
       widths[6 * at - 6..6 * at],
       widths[6 * at..6 * at + 6],
-      blurs[at - 1],
-      blurs[at],
+      distortions[at - 1],
+      distortions[at],
     )
   }
 
@@ -109,14 +109,24 @@ pub proof fn steady_code_is_read(
 }
 
 // There's a distortion for each symbol, and a last one for the stop.
-spec fn is_steady_print(widths: [Int], symbols: [Symbol], blurs: [measure.Distortion]) -> Bool {
+spec fn is_steady_print(
+  widths: [Int],
+  symbols: [Symbol],
+  distortions: [measure.Distortion],
+) -> Bool {
   widths.size == 6 * symbols.size + 7
-    and blurs.size == symbols.size + 1
-    and (every blur in blurs { measure.is_tolerable(blur) })
-    and (every at in 1..blurs.size { measure.is_gradual(blurs[at - 1], blurs[at]) })
-    and measure.is_distorted(widths[widths.size - 7..], bars.stop_pattern, blurs[symbols.size])
+    and distortions.size == symbols.size + 1
+    and (every distortion in distortions { measure.is_tolerable(distortion) })
+    and (every at in 1..distortions.size {
+      measure.is_gradual(distortions[at - 1], distortions[at])
+    })
+    and measure.is_distorted(
+      widths[widths.size - 7..],
+      bars.stop_pattern,
+      distortions[symbols.size],
+    )
     and every at, symbol in symbols {
-      measure.is_distorted(widths[6 * at..6 * at + 6], bars.pattern(symbol), blurs[at])
+      measure.is_distorted(widths[6 * at..6 * at + 6], bars.pattern(symbol), distortions[at])
     }
 }
 

@@ -68,20 +68,26 @@ pub proof fn clean_label_is_shown(
   label: Label,
   pass: [Int],
   from: Int,
-  ticks: Int,
+  units_per_dot: Int,
   speck_size: Int,
 ) {
   require specks.is_pass(pass)
 
-  claim if encode(job, label) returns code and crosses(pass, from, code, ticks) {
+  claim if encode(job, label) returns code and crosses(pass, from, code, units_per_dot) {
     pass_shows(pass, speck_size, job) and pass_shows(pass.reversed(), speck_size, job)
   }
 
-  if encode(job, label) returns code and crosses(pass, from, code, ticks) {
+  if encode(job, label) returns code and crosses(pass, from, code, units_per_dot) {
     to = from + code.widths.size
     plan = planner.plan(job)
-    module = code.module_dots * ticks
-    scaled_drawing(code.widths, plan + [checksum(plan)], code.module_dots, pass[from..to], ticks)
+    module = code.module_dots * units_per_dot
+    scaled_drawing(
+      code.widths,
+      plan + [checksum(plan)],
+      code.module_dots,
+      pass[from..to],
+      units_per_dot,
+    )
     drawing_decodes(pass[from..to], plan, job, module)
     ends_of_drawing(pass[from..to], plan + [checksum(plan)], module)
     prove pass[from - 1] >= 10 * module and pass[to] >= 10 * module
@@ -90,17 +96,17 @@ pub proof fn clean_label_is_shown(
   }
 }
 
-// Whether the pass has the code's bars at `from`, and all of both margins, at so many ticks to a
-// dot.
-spec fn crosses(pass: [Int], from: Int, code: Barcode, ticks: Int) -> Bool {
+// Whether the pass has the code's bars at `from`, and all of both margins, at so many of the
+// scanner's units to a dot.
+spec fn crosses(pass: [Int], from: Int, code: Barcode, units_per_dot: Int) -> Bool {
   to = from + code.widths.size
-  ticks > 0
+  units_per_dot > 0
     and from % 2 == 1
     and 0 < from
     and to < pass.size
-    and pass[from - 1] >= code.left_margin * ticks
-    and bars.is_scaled(pass[from..to], code.widths, ticks)
-    and pass[to] >= code.right_margin * ticks
+    and pass[from - 1] >= code.left_margin * units_per_dot
+    and bars.is_scaled(pass[from..to], code.widths, units_per_dot)
+    and pass[to] >= code.right_margin * units_per_dot
 }
 
 proof fn scaled_drawing(
@@ -108,11 +114,11 @@ proof fn scaled_drawing(
   symbols: [Symbol],
   module_dots: Int,
   scan: [Int],
-  ticks: Int,
+  units_per_dot: Int,
 ) {
-  require bars.is_drawing(widths, symbols, module_dots), bars.is_scaled(scan, widths, ticks)
+  require bars.is_drawing(widths, symbols, module_dots), bars.is_scaled(scan, widths, units_per_dot)
 
-  claim bars.is_drawing(scan, symbols, module_dots * ticks)
+  claim bars.is_drawing(scan, symbols, module_dots * units_per_dot)
 }
 
 proof fn drawing_decodes(widths: [Int], plan: [Symbol], job: [u8], module: Int) {

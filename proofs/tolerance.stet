@@ -5,8 +5,8 @@ part of measure
 
 // ---- The limits ----
 
-// Its lengths are in a unit that's `subdivisions` times finer than the scan's, so a module needn't
-// be a whole number of the scanner's ticks.
+// Its lengths are `subdivisions` times finer than the scanner's unit, so a module needn't be a
+// whole number of those units.
 pub spec data Distortion {
   subdivisions: Int,
   module: Int,
@@ -19,15 +19,17 @@ pub spec data Distortion {
 }
 
 pub spec fn is_legible(widths: [Int], pattern: [Int]) -> Bool {
-  any blur: Distortion { is_tolerable(blur) and is_distorted(widths, pattern, blur) }
+  any distortion: Distortion {
+    is_tolerable(distortion) and is_distorted(widths, pattern, distortion)
+  }
 }
 
 // Edges may be an eighth of a module out, with a spread of less than a third. With steadier edges
 // the spread may be more, up to 7/12 of a module.
-pub spec fn is_tolerable(blur: Distortion) -> Bool {
-  blur.subdivisions > 0
-    and 8 * blur.wobble <= blur.module
-    and 12 * (blur.spread.abs() + 2 * blur.wobble) < 7 * blur.module
+pub spec fn is_tolerable(distortion: Distortion) -> Bool {
+  distortion.subdivisions > 0
+    and 8 * distortion.wobble <= distortion.module
+    and 12 * (distortion.spread.abs() + 2 * distortion.wobble) < 7 * distortion.module
 }
 
 // From one symbol to the next, the module may change by a fourteenth.
@@ -36,18 +38,18 @@ pub spec fn is_gradual(before: Distortion, after: Distortion) -> Bool {
     and 14 * max(before.module, after.module) <= 15 * min(before.module, after.module)
 }
 
-pub spec fn is_distorted(widths: [Int], pattern: [Int], blur: Distortion) -> Bool {
+pub spec fn is_distorted(widths: [Int], pattern: [Int], distortion: Distortion) -> Bool {
   widths.size == pattern.size and every edge in 0..=widths.size {
-    edge_error(widths, pattern, blur, edge).abs() <= blur.wobble
+    edge_error(widths, pattern, distortion, edge).abs() <= distortion.wobble
   }
 }
 
-pub spec fn edge_error(widths: [Int], pattern: [Int], blur: Distortion, edge: Int) -> Int {
+pub spec fn edge_error(widths: [Int], pattern: [Int], distortion: Distortion, edge: Int) -> Int {
   if not (0 <= edge <= widths.size and widths.size == pattern.size) { return 0 }
 
   ends_bar = edge % 2 == 1
-  printed = pattern[..edge].sum() * blur.module + if ends_bar { blur.spread } else { 0 }
-  measured = blur.first_error + widths[..edge].sum() * blur.subdivisions
+  printed = pattern[..edge].sum() * distortion.module + if ends_bar { distortion.spread } else { 0 }
+  measured = distortion.first_error + widths[..edge].sum() * distortion.subdivisions
   measured - printed
 }
 
@@ -90,18 +92,18 @@ proof fn sum_of_six(widths: [Int]) {
 // ---- Symbols within the limits are evenly sized ----
 
 // Spread cancels out of a whole symbol, which leaves its first and last edges.
-pub spec fn is_total_near(total: Int, blur: Distortion) -> Bool {
-  (total * blur.subdivisions - 11 * blur.module).abs() <= 2 * blur.wobble
+pub spec fn is_total_near(total: Int, distortion: Distortion) -> Bool {
+  (total * distortion.subdivisions - 11 * distortion.module).abs() <= 2 * distortion.wobble
 }
 
-pub proof fn total_is_near(widths: [Int], pattern: [Int], blur: Distortion) {
-  require pattern.size >= 6, pattern[..6].sum() == 11, is_distorted(widths, pattern, blur)
+pub proof fn total_is_near(widths: [Int], pattern: [Int], distortion: Distortion) {
+  require pattern.size >= 6, pattern[..6].sum() == 11, is_distorted(widths, pattern, distortion)
 
-  claim is_total_near(widths[..6].sum(), blur)
+  claim is_total_near(widths[..6].sum(), distortion)
 
-  prove edge_error(widths, pattern, blur, 0) == blur.first_error
-  prove widths[..6].sum() * blur.subdivisions
-    == 11 * blur.module + edge_error(widths, pattern, blur, 6) - blur.first_error
+  prove edge_error(widths, pattern, distortion, 0) == distortion.first_error
+  prove widths[..6].sum() * distortion.subdivisions
+    == 11 * distortion.module + edge_error(widths, pattern, distortion, 6) - distortion.first_error
 }
 
 pub proof fn gradual_is_evenly_sized(
@@ -123,10 +125,12 @@ pub proof fn legible_symbol_counts(widths: [Int], pattern: [Int]) {
 
   claim counts_as(widths, pattern)
 
-  prove every blur: Distortion {
-    if is_tolerable(blur) and is_distorted(widths, pattern, blur) { counts_as(widths, pattern) }
+  prove every distortion: Distortion {
+    if is_tolerable(distortion) and is_distorted(widths, pattern, distortion) {
+      counts_as(widths, pattern)
+    }
   } by {
-    tolerates_in_symbol(widths, pattern, blur)
+    tolerates_in_symbol(widths, pattern, distortion)
   }
 }
 
@@ -135,12 +139,12 @@ pub proof fn legible_stop_counts(widths: [Int]) {
 
   claim is_one_way_stop(widths)
 
-  prove every blur: Distortion {
-    if is_tolerable(blur) and is_distorted(widths, bars.stop_pattern, blur) {
+  prove every distortion: Distortion {
+    if is_tolerable(distortion) and is_distorted(widths, bars.stop_pattern, distortion) {
       is_one_way_stop(widths)
     }
   } by {
-    tolerates_in_stop(widths, blur)
+    tolerates_in_stop(widths, distortion)
   }
 }
 
@@ -150,49 +154,54 @@ pub spec fn is_one_way_stop(widths: [Int]) -> Bool {
     and every symbol: Symbol { not counts_as(widths.reversed()[..6], bars.pattern(symbol)) }
 }
 
-proof fn tolerates_in_symbol(widths: [Int], pattern: [Int], blur: Distortion) {
-  require bars.is_pattern(pattern), is_tolerable(blur), is_distorted(widths, pattern, blur)
+proof fn tolerates_in_symbol(widths: [Int], pattern: [Int], distortion: Distortion) {
+  require bars.is_pattern(pattern),
+    is_tolerable(distortion),
+    is_distorted(widths, pattern, distortion)
 
   claim counts_as(widths, pattern)
 
-  prove every at in 0..6 { widths[at] > 0 } by { width_is_between_edges(widths, pattern, blur, at) }
+  prove every at in 0..6 { widths[at] > 0 } by {
+    width_is_between_edges(widths, pattern, distortion, at)
+  }
 
-  spec last_error = edge_error(widths, pattern, blur, 6)
-  prove edge_error(widths, pattern, blur, 0) == blur.first_error
-  prove widths.sum() * blur.subdivisions == 11 * blur.module + last_error - blur.first_error
+  spec last_error = edge_error(widths, pattern, distortion, 6)
+  prove edge_error(widths, pattern, distortion, 0) == distortion.first_error
+  prove widths.sum() * distortion.subdivisions
+    == 11 * distortion.module + last_error - distortion.first_error
   prove every at in 0..4 {
     rounds_to(widths[at] + widths[at + 1], widths.sum(), pattern[at] + pattern[at + 1])
   } by {
-    pair_rounds(widths, pattern, blur, at, widths.sum())
+    pair_rounds(widths, pattern, distortion, at, widths.sum())
   }
 
-  width_is_between_edges(widths, pattern, blur, 0)
-  width_is_between_edges(widths, pattern, blur, 2)
-  width_is_between_edges(widths, pattern, blur, 4)
+  width_is_between_edges(widths, pattern, distortion, 0)
+  width_is_between_edges(widths, pattern, distortion, 2)
+  width_is_between_edges(widths, pattern, distortion, 4)
   spec dark = widths[0] + widths[2] + widths[4]
-  ink_is_near(dark, widths.sum(), pattern[0] + pattern[2] + pattern[4], blur, last_error)
+  ink_is_near(dark, widths.sum(), pattern[0] + pattern[2] + pattern[4], distortion, last_error)
 }
 
-proof fn tolerates_in_stop(widths: [Int], blur: Distortion) {
-  require is_tolerable(blur), is_distorted(widths, bars.stop_pattern, blur)
+proof fn tolerates_in_stop(widths: [Int], distortion: Distortion) {
+  require is_tolerable(distortion), is_distorted(widths, bars.stop_pattern, distortion)
 
   claim is_one_way_stop(widths)
 
   stop = bars.stop_pattern
-  tolerates_in_symbol(widths[..6], stop[..6], blur)
-  width_is_between_edges(widths, stop, blur, 0)
-  width_is_between_edges(widths, stop, blur, 6)
-  prove edge_error(widths, stop, blur, 0) == blur.first_error
-  prove widths[..6].sum() * blur.subdivisions
-    == 11 * blur.module + edge_error(widths, stop, blur, 6) - blur.first_error
-  pair_rounds(widths, stop, blur, 5, widths[..6].sum())
+  tolerates_in_symbol(widths[..6], stop[..6], distortion)
+  width_is_between_edges(widths, stop, distortion, 0)
+  width_is_between_edges(widths, stop, distortion, 6)
+  prove edge_error(widths, stop, distortion, 0) == distortion.first_error
+  prove widths[..6].sum() * distortion.subdivisions
+    == 11 * distortion.module + edge_error(widths, stop, distortion, 6) - distortion.first_error
+  pair_rounds(widths, stop, distortion, 5, widths[..6].sum())
 
   backward = widths.reversed()[..6]
   prove backward.sum() == widths[..6].sum() - widths[0] + widths[6]
-  pair_rounds(widths, stop, blur, 5, backward.sum())
-  pair_rounds(widths, stop, blur, 4, backward.sum())
-  pair_rounds(widths, stop, blur, 3, backward.sum())
-  pair_rounds(widths, stop, blur, 2, backward.sum())
+  pair_rounds(widths, stop, distortion, 5, backward.sum())
+  pair_rounds(widths, stop, distortion, 4, backward.sum())
+  pair_rounds(widths, stop, distortion, 3, backward.sum())
+  pair_rounds(widths, stop, distortion, 2, backward.sum())
   prove every symbol: Symbol { not counts_as(backward, bars.pattern(symbol)) } by {
     backward_stop_is_no_symbol(backward, symbol)
   }
@@ -214,40 +223,45 @@ proof fn backward_stop_is_no_symbol(widths: [Int], symbol: Symbol) {
     or pattern[3] + pattern[4] != 4
 }
 
-proof fn width_is_between_edges(widths: [Int], pattern: [Int], blur: Distortion, at: Int) {
+proof fn width_is_between_edges(widths: [Int], pattern: [Int], distortion: Distortion, at: Int) {
   require widths.size == pattern.size, 0 <= at < widths.size
 
-  spec spread = if at % 2 == 0 { blur.spread } else { -blur.spread }
-  spec error = edge_error(widths, pattern, blur, at + 1) - edge_error(widths, pattern, blur, at)
-  claim widths[at] * blur.subdivisions == pattern[at] * blur.module + spread + error
+  spec spread = if at % 2 == 0 { distortion.spread } else { -distortion.spread }
+  spec error =
+    edge_error(widths, pattern, distortion, at + 1) - edge_error(widths, pattern, distortion, at)
+  claim widths[at] * distortion.subdivisions == pattern[at] * distortion.module + spread + error
 }
 
 // Spread cancels out of two neighbors, and out of a whole symbol, which leaves two edges in each.
-proof fn pair_rounds(widths: [Int], pattern: [Int], blur: Distortion, at: Int, total: Int) {
-  require is_tolerable(blur), is_distorted(widths, pattern, blur), 0 <= at < widths.size - 1
+proof fn pair_rounds(widths: [Int], pattern: [Int], distortion: Distortion, at: Int, total: Int) {
+  require is_tolerable(distortion),
+    is_distorted(widths, pattern, distortion),
+    0 <= at < widths.size - 1
   require 2 <= pattern[at] + pattern[at + 1] <= 8
-  require (total * blur.subdivisions - 11 * blur.module).abs() <= 2 * blur.wobble
+  require (total * distortion.subdivisions - 11 * distortion.module).abs() <= 2 * distortion.wobble
 
   claim rounds_to(widths[at] + widths[at + 1], total, pattern[at] + pattern[at + 1])
 
-  width_is_between_edges(widths, pattern, blur, at)
-  width_is_between_edges(widths, pattern, blur, at + 1)
+  width_is_between_edges(widths, pattern, distortion, at)
+  width_is_between_edges(widths, pattern, distortion, at + 1)
   spec part = widths[at] + widths[at + 1]
   spec modules = pattern[at] + pattern[at + 1]
-  prove (part * blur.subdivisions - modules * blur.module).abs() <= 2 * blur.wobble
-  prove rounds_to(part * blur.subdivisions, total * blur.subdivisions, modules)
+  prove (part * distortion.subdivisions - modules * distortion.module).abs()
+    <= 2 * distortion.wobble
+  prove rounds_to(part * distortion.subdivisions, total * distortion.subdivisions, modules)
 }
 
 // The bars have three spreads and six edges, the first of which is the whole symbol's too.
-proof fn ink_is_near(dark: Int, total: Int, modules: Int, blur: Distortion, last_error: Int) {
-  spec fine_dark = dark * blur.subdivisions
-  spec fine_total = total * blur.subdivisions
+proof fn ink_is_near(dark: Int, total: Int, modules: Int, distortion: Distortion, last_error: Int) {
+  spec fine_dark = dark * distortion.subdivisions
+  spec fine_total = total * distortion.subdivisions
 
-  require is_tolerable(blur), 3 <= modules <= 8
-  require blur.first_error.abs() <= blur.wobble, last_error.abs() <= blur.wobble
-  require (fine_dark - modules * blur.module - 3 * blur.spread + blur.first_error).abs()
-    <= 5 * blur.wobble
-  require fine_total == 11 * blur.module + last_error - blur.first_error
+  require is_tolerable(distortion), 3 <= modules <= 8
+  require distortion.first_error.abs() <= distortion.wobble, last_error.abs() <= distortion.wobble
+  require (
+    fine_dark - modules * distortion.module - 3 * distortion.spread + distortion.first_error
+  ).abs() <= 5 * distortion.wobble
+  require fine_total == 11 * distortion.module + last_error - distortion.first_error
 
   claim (4 * modules - 7) * total < 4 * 11 * dark < (4 * modules + 7) * total
 }
