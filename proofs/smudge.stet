@@ -18,21 +18,7 @@ pub proof fn smudge_never_gives_another_job(
 
   claim if decode(smudged) returns found { found == job }
 
-  legible_print_counts(widths, symbols)
-  if decode(smudged) returns found {
-    stop_keeps_direction(widths, smudged, found)
-    prove every seen: List<Symbol> {
-      if is_scan_of(smudged, seen) and carries(seen, found) { found == job }
-    } by {
-      prove every other in 0..symbols.size { other == at or seen[other] == symbols[other] } by {
-        if other != at {
-          untouched_symbol_is_kept(widths, symbols, smudged, seen, other)
-        }
-      }
-
-      check_catches_one_symbol(symbols, job, seen, found, at)
-    }
-  }
+  one_misread_symbol_gives_no_other_job(widths, symbols, job, smudged, at)
 }
 
 // On paper, a smudge at a symbol's edge also widens the bar or the space beside it.
@@ -50,25 +36,15 @@ pub proof fn smudge_at_an_edge_never_gives_another_job(
 
   claim if decode(smudged) returns found { found == job }
 
-  legible_print_counts(widths, symbols)
-  if decode(smudged) returns found {
-    stop_keeps_direction(widths, smudged, found)
-    prove every seen: List<Symbol> {
-      if is_scan_of(smudged, seen) and carries(seen, found) and has_evenly_sized_symbols(smudged) {
-        found == job
-      }
-    } by {
-      prove every other in 0..symbols.size { other == at or seen[other] == symbols[other] } by {
-        if other == at - 1 or other == at + 1 {
-          neighbor_is_kept(widths, symbols, module, smudged, seen, at, other)
-        } else if other != at {
-          untouched_symbol_is_kept(widths, symbols, smudged, seen, other)
-        }
-      }
-
-      check_catches_one_symbol(symbols, job, seen, found, at)
+  prove every other in 0..symbols.size {
+    every seen: List<Symbol> {
+      if (other - at).abs() == 1 and is_seen_in(smudged, seen) { seen[other] == symbols[other] }
     }
+  } by {
+    neighbor_is_kept(widths, symbols, module, smudged, seen, at, other)
   }
+
+  one_misread_symbol_gives_no_other_job(widths, symbols, job, smudged, at)
 }
 
 // Whether no edge is out, and the scanner's speed is steady. Ink may still have spread.
@@ -92,6 +68,51 @@ spec fn is_smudge_within(at: Int, widths: [Int], smudged: [Int]) -> Bool {
     and after >= 0
     and before + smudged[from..to].sum() + after <= widths[from..to].sum()
     and every other, width in widths { from - 1 <= other <= to or smudged[other] == width }
+}
+
+// Whether `decode` could take the widths for these symbols.
+spec fn is_seen_in(widths: [Int], symbols: [Symbol]) -> Bool {
+  is_scan_of(widths, symbols) and has_evenly_sized_symbols(widths)
+}
+
+// Both rules above come to this. Each symbol but the one at `at` is either untouched, or is known
+// to be read as it was printed.
+proof fn one_misread_symbol_gives_no_other_job(
+  widths: [Int],
+  symbols: [Symbol],
+  job: [u8],
+  smudged: [Int],
+  at: Int,
+) {
+  require is_legible_print(widths, symbols), carries(symbols, job)
+  require 0 <= at < symbols.size, at == 0 or at % 103 != 0
+  require smudged.size == widths.size, smudged.size <= Size.max_items()
+  require smudged[widths.size - 6..] == widths[widths.size - 6..]
+  require every other in 0..symbols.size {
+    other == at
+      or smudged[6 * other..6 * other + 6] == widths[6 * other..6 * other + 6]
+      or every seen: List<Symbol> {
+        if is_seen_in(smudged, seen) { seen[other] == symbols[other] }
+      }
+  }
+
+  claim if decode(smudged) returns found { found == job }
+
+  legible_print_counts(widths, symbols)
+  if decode(smudged) returns found {
+    stop_keeps_direction(widths, smudged, found)
+    prove every seen: List<Symbol> {
+      if is_seen_in(smudged, seen) and carries(seen, found) { found == job }
+    } by {
+      prove every other in 0..symbols.size { other == at or seen[other] == symbols[other] } by {
+        if smudged[6 * other..6 * other + 6] == widths[6 * other..6 * other + 6] {
+          untouched_symbol_is_kept(widths, symbols, smudged, seen, other)
+        }
+      }
+
+      check_catches_one_symbol(symbols, job, seen, found, at)
+    }
+  }
 }
 
 // The stop's last six widths are untouched, so the scan can't be read from its far end.
