@@ -25,9 +25,11 @@ proof fn forward_code_is_read(widths: [Int], job: [u8]) {
 
   claim decode(widths) == job
 
+  // `decode` grows lists, so it isn't known to return, and this step can't suppose that it does as
+  // the claim can. So in place of `decode(widths) == job`, it rules out each other answer.
   prove every symbols: List<Symbol> {
     if is_scan_of(widths, symbols) and carries(symbols, job) {
-      (if decode(widths) returns found { found == job }) and (if decode(widths) fails _ { false })
+      not (decode(widths) fails _) and if decode(widths) returns found { found == job }
     }
   } by {
     scan_is_read(widths, symbols, job)
