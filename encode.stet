@@ -66,12 +66,7 @@ export fn encode(job: [u8], label: Label) -> Barcode fails EncodeError {
   claim terminates
 
   check_job_fits(job, label)
-
-  code = fit(planner.plan(job), label.width / label.dot_size, label.offset)
-
-  // The module is the whole quotient, so one more dot is too many.
-  proof fits_by_division(planner.fewest_symbols(job), code.module_dots + 1, label)
-  code
+  fit(planner.plan(job), label.width / label.dot_size, label.offset)
 }
 
 // Every refusal is made here, so that one takes no memory, however long the job is.

@@ -9,7 +9,6 @@ pub proof fn decodes_as_is_exact(widths: [Int], job: [u8]) {
   claim if decode(widths) returns found { decodes_as(widths, found) }
 
   direction_is_ignored(widths)
-  direction_is_ignored(widths.reversed())
   if decodes_forward_as(widths, job) { forward_code_is_read(widths, job) }
 
   // A backward code is read in the reversed widths, and `decode` ignores the direction.
@@ -159,8 +158,6 @@ proof fn stretch_ignores_direction(pass: [Int], job: [u8]) {
   require pass.size % 2 == 1
 
   claim has_stretch_for(pass.reversed(), job) == has_stretch_for(pass, job)
-
-  reversed_twice(pass)
 
   // Both sides come to a forward code in the pass or in its reverse.
   stretch_goes_one_way(pass.reversed(), job)

@@ -59,7 +59,6 @@ proof fn showing_ignores_direction(pass: [Int], speck_size: Int, job: [u8]) {
 
   // The reversed pass is cleaned to the reverse of the cleaned one, which shows the same.
   specks.cleaning_ignores_direction(pass, speck_size)
-  stretch_ignores_direction(specks.cleaned(pass, speck_size), job)
 }
 
 // Nothing is asked of the rest of the pass, or of the speck size.
