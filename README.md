@@ -1,28 +1,46 @@
 # shirtcode
 
-A library for C programs that writes job codes as Code 128 barcodes, and reads scans of them back. Your program keeps the printer and the scanner.
+In a print-on-demand shop, each blank shirt carries a small barcode label that ties it to its artwork. The label holds a *job code*, which is any ASCII text that isn't empty, such as TEE-1234. This library works out the bars to print for a job code, and later reads the job code back from a scan of them. It's written in Stet and called from C. Your program keeps the printer and the scanner.
 
+The barcode is Code 128, and this page uses a few of its terms:
+- A *module* is the width of a code's narrowest bar. Every bar and space is 1 to 4 modules wide, and the library makes a module a whole number of the printer's *dots*.
+- A *symbol* is three bars and three spaces, which are 11 modules wide together. Most symbols stand for one character or for a pair of digits.
+- A *code* is a start symbol, the symbols that spell the job code, a check symbol and a stop. The *check symbol* is worked out from those before it, so that a reader can catch one that it has misread.
+- A *margin* is the blank label on each side of a code. Code 128 needs it to be at least 10 modules wide.
+- There are three *sets* of characters, and one of them packs digits in pairs. A *switch* is a symbol that changes the set, and a *shift* changes it for one character. The library chooses them so that a code has the fewest symbols.
+
+A damaged label or a poor scan is usually refused, but it can be read as another job. So before you rely on the library, read "How a wrong job can be read".
+
+## Print a label and read it back
+hosts/c/label.c is a small program that calls the library, with standard output for its printer and standard input for its scanner. Build it from this folder:
+```sh
+stet build --lib c shirtcode.stet -o dist/c    # To ship, write release in place of build.
+cc -O2 -iquote dist/c hosts/c/label.c dist/c/libshirtcode.a -pthread -o dist/label
+```
+`label print` takes a job code, the label's width and the size of a dot. This makes the code for job 42 on a 20 mm label with dots of 0.125 mm, both given in micrometres. The second line that it prints has the width of each bar and space in dots, beginning with a bar.
+```sh
+dist/label print 42 20000 125
+# margins 34 and 34 dots, module 2
+# 4 2 2 4 6 4 2 2 4 2 6 6 2 6 4 2 6 2 4 6 6 2 2 2 4
+```
+`label scan` reads such widths back into the job code. The second example does both steps, on a 50 mm label that may have no bar under 0.25 mm.
+```sh
+echo 4 2 2 4 6 4 2 2 4 2 6 6 2 6 4 2 6 2 4 6 6 2 2 2 4 | dist/label scan
+# 42
+
+dist/label print TEE-20270106-xl 50000 125 250 | tail -n 1 | dist/label scan
+# TEE-20270106-xl
+```
+
+## Call it from C
+The library has three calls.
 - `shirtcode_encode` takes an ASCII job code, a label's width, the size of a printer dot and, if you like, the narrowest bar that you'll accept, all in any one unit. An offset in dots can move the code from the middle of the label. It returns a left margin, the widths of the bars and spaces, a right margin, and how far the code really moved, all in dots.
 - `shirtcode_decode` takes the measured widths from the first bar to the last, without the margins, as whole numbers in any one unit and in either direction. It returns the job code.
 - `shirtcode_read_passes` takes any number of the scanner's raw passes, with their margins, cloth and lint, how many have to agree, and a speck size. It returns the job code, and how many passes showed it.
 
 None of them keeps any state, so any thread may call them. The generated shirtcode.h lists the ways in which each can refuse.
 
-## Try it
-hosts/c/label.c is a small caller. This builds it, and makes a code for a 20 mm label with dots of 0.125 mm. The second code, on a 50 mm label, may have no bar under 0.25 mm.
-```sh
-stet build --lib c shirtcode.stet -o dist/c    # To ship, write release in place of build.
-cc -O2 -iquote dist/c hosts/c/label.c dist/c/libshirtcode.a -pthread -o dist/label
-
-dist/label print 42 20000 125
-# margins 34 and 34 dots, module 2
-# 4 2 2 4 6 4 2 2 4 2 6 6 2 6 4 2 6 2 4 6 6 2 2 2 4
-
-dist/label print TEE-20270106-xl 50000 125 250 | tail -n 1 | dist/label scan
-# TEE-20270106-xl
-```
-
-## Call it
+This program makes a code and reads it back:
 ```c
 #include <stdio.h>
 #include "shirtcode.h"
@@ -45,11 +63,11 @@ int main(void) {
 }
 ```
 
+## Choose the narrowest bar
 To refuse bars that are too fine for your scanner, add a limit to the label, as in `.narrowest_bar = 250`. Zero means no limit, and is what an initializer that leaves it out gives. If you fill in a label field by field, set this one too.
 
 The *least module* is the fewest whole dots that are at least as wide as the limit, and is never under one dot. A job that doesn't fit at the least module is refused as `too_wide`, with the fewest dots across a label that would take it, or `INT64_MAX` if it needs more than that.
 
-## Choose the narrowest bar
 **Set it to at least 4 of your scanner's units,** converted to the label's unit. The scanner's unit is the distance on the label that it measures as a width of 1. With 4 of them to a module, rounding an edge to a unit puts it out by an eighth of a module at most, which is the limit on edges under "What's proved". That leaves nothing over, so set it higher if your printer's edges are uneven too.
 
 Say that the scanner measures 300 units to an inch, and the label is in micrometres. A unit is 25,400 / 300, or just under 85, so the narrowest bar is 4 × 85 = 340. With dots of 125, that makes the least module 3 dots. This job is then refused on a 20 mm label, and fits on a 50 mm one:
@@ -151,10 +169,12 @@ What's left is exactly the code for TEE-1234, so no reader could tell. More pass
 **So keep all of your job codes to one length, and have your program refuse a job of another length, or one that it doesn't know.** The library checks neither. It's still possible for damage to give a job of the right length that's in use too.
 
 ## What's proved
-Of writing:
+Stet's prover checks each of these for every input, when you run `stet prove`.
+
+These hold of writing with `encode`:
 - No run of symbols spells the job code in fewer, whatever switches and shifts it uses.
 - Each width is its entry in the pattern table times one whole number of dots.
-- Each margin is at least 10 modules, where a module is the narrowest bar's width. With its margins, the code covers exactly the label's whole dots.
+- Each margin is at least 10 modules. With its margins, the code covers exactly the label's whole dots.
 - The code moves from the middle by exactly its offset, unless the margin ahead gets down to 10 modules first, where it stops. With an offset of zero it's centered, with any odd dot on the right.
 - The move that a code reports is exactly its left margin less the left margin with no offset. It differs from the offset only when the margin ahead is down to 10 modules.
 - Whatever the offset, a job gets the same widths and module as with none, or the same refusal.
@@ -164,7 +184,7 @@ Of writing:
 - With the same dot size and limit, a job that's refused as too wide is refused on any label of fewer dots than the refusal gives. It's accepted on any label of that many or more, unless the number is `INT64_MAX`.
 - Checking whether a job fits takes no memory, however long it is.
 
-Of reading with `decode`:
+These hold of reading with `decode`:
 - The widths that `encode` returns decode to the same job code, from either end.
 - Another writer's code is read too, from either end, whatever sets, switches and shifts it uses to spell a job code.
 - Any such code is still read if every edge is up to an eighth of a module out, and ink has also made the bars wider or narrower by less than a third of a module. With steadier edges the ink may do more, as long as that change plus twice the edges' error is under 7/12 of a module. The module needn't be a whole number of the scanner's units, and may be 7% wider in one symbol than in its neighbor.
@@ -175,14 +195,13 @@ Of reading with `decode`:
 - `decode` returns a job code exactly when, from one end, the widths count as symbols that spell it, the right check symbol and a stop. The exceptions are an empty code, a scan with such uneven symbols, and one that has a start and a stop from both ends, which are always refused. A refusal gives the first reason that applies, and the first symbol that's unreadable.
 - Six widths are recognized as a symbol exactly when they meet a rule that's stated apart from the code: each two neighbors among the first five round to the pattern's modules, and the three bars together are within 1.75 modules of its bars. So no widths count as two symbols. For the stop, the last space and bar also round to 3 modules.
 
-Of raw passes:
+These hold of `read_passes`:
 - A job is given exactly when the settings and passes are valid, enough passes each show it, and none shows another. The count is of the passes that show it. No stretch that `decode` would read between margins is missed, in a pass as it's given or cleaned.
 - A refusal gives the first reason that applies, with the first bad pass or the right count.
 - Reversing any of the passes never changes the answer. Nor does their order, if they're all valid.
 - A valid pass across a label from `encode`, margins included, shows its job in either direction, whatever lies beyond the margins and whatever the speck size. That's for exact widths, at any whole number of the scanner's units to a dot. The call still refuses if another job is shown too.
 
-Of all three:
-- No input makes a call panic or loop forever.
+No input makes any of the three calls panic or loop forever.
 
 ## Where the proofs stop
 - They take three things as the meaning of Code 128: the pattern table, what symbols spell (`sets.reading`) with the check symbol's formula, and which widths count as a pattern (`measure.counts_as`). For raw passes, they also take what a margin is (`is_between_margins`) and what cleaning does (`specks.cleaned`). A mistake in those could leave every proof true.
@@ -199,6 +218,7 @@ Of all three:
 - Running out of memory ends the process, unless the call is inside `shirtcode_TRY`. That's only tested.
 
 ## What's only tested
+`stet test --scripts` runs the tests. They check these things, which no proof covers:
 - Which plan is chosen where several are shortest.
 - That losing a last "00" or space passes the check, on generated codes.
 - That cleaning a pass mends a hairline or lint, and that a larger speck size mends less, by a few examples.
@@ -207,7 +227,7 @@ Of all three:
 - That `encode` checks the fit before it takes any memory, so that a job that's far too long is just refused.
 - That the time for `read_passes` grows in proportion to the number of widths. Passes of three million widths that are made to slow it down are read within a time limit.
 - That `label print` says that an offset was cut exactly when it was.
-- The calls from C, including several threads at once and a job of a million bytes, which test/hosts.sh runs.
+- The calls from C, including several threads at once and a job of a million bytes, and the three commands of `label`. test/hosts.sh runs those.
 - The examples above, which test/readme.sh builds and runs as they're written.
 
 ## Where things are
@@ -231,5 +251,6 @@ Of all three:
 | proofs/smudge.stet | The rules about a smudge, which rest on proofs/neighbor.stet |
 | proofs/sweeps.stet | The rules about the direction and order of passes, and a pass across a clean label |
 | The rest of proofs/ | The lemmas behind the claims in the file of the same name |
+| *.tests | The tests of the file of the same name, and in helpers.tests what they share |
 | hosts/c/ | The small caller, and the tests in C |
-| test/ | Scripts that run the tests in C and this page's examples |
+| test/ | Scripts that run the tests in C and this page's examples, and in test/hosts/ the tests of each command of `label` |
