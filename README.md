@@ -78,7 +78,7 @@ dist/label print TEE-9289 20000 125 340 | head -n 1
 dist/label print TEE-9289 50000 125 340 | head -n 1
 # margins 32 and 32 dots, module 3
 ```
-**No limit is set unless you set one,** so a module may be as little as one dot. A scan with fewer than 4 units to a module may be refused, or give another job, even from a perfect label. At about one unit to a module, TEE-9289 has been read as TiE-8089.
+**No limit is set unless you set one,** so a module may be as little as one dot. That can be too fine for your scanner, which is one of the ways under "How a wrong job can be read".
 
 ## Move the code
 To keep the code away from a pin hole, add an offset to the label, as in `.offset = 5`. It's in printer dots, and may be any signed 64-bit integer. A positive one moves the code to the right, and a negative one to the left. Zero leaves it in the middle, and is what an initializer that leaves it out gives. If you fill in a label field by field, set this one too.
@@ -151,22 +151,34 @@ int main(void) {
 ```
 
 To choose the two settings:
-- **Passes needed.** Start with 2 or 3, and have the sweeps cross the label at different heights, so that they don't all meet the same flaw. With 1, a single misread pass can give another job if no other pass shows the right one. A higher number is safer, and means more rescans.
+- **Passes needed.** Start with 2 or 3. A higher number is safer, and means more rescans. "How a wrong job can be read" says what agreement catches.
 - **Speck size.** It's in the passes' unit, and 0 means none. Use the smallest size that covers the lint and hairlines that you see. A larger one mends less, and so costs rescans: the light between a piece of lint and a bar then counts as a speck too, and light specks are joined first, so the lint becomes part of the bar. A size that reaches the narrowest bar or space joins the code's own widths, and stops mending anything, though a clean pass still shows its job.
 
 **Any other plain Code 128 label in view is a conflict,** such as a second shirt's or a supplier's, since the library can't tell it from a job's. The call then refuses, however many passes agree, so cover that label or take it away.
 
-**Damage that every pass sees alike can still give another job,** such as a streak or a fold down the label's whole height. Agreement only catches damage that some pass misses. Some kinds are under "Where the proofs stop".
+## How a wrong job can be read
+A job code has no fixed form or check digit of its own, so the only check on one scan is Code 128's check symbol. Some damage and some poor scans get past it. Two habits help:
+- **Keep all of your job codes to one length, and have your program refuse a job of another length, or one that it doesn't know.** The library checks neither. It's still possible for damage to give a job of the right length that's in use too.
+- **Ask for at least 2 passes, and have the sweeps cross the label at different heights,** so that they don't all meet the same flaw. With 1, a single misread pass can give another job if no other pass shows the right one. Agreement only catches a flaw that some pass misses, so it doesn't help with a streak or a fold down the label's whole height.
 
-## Check the job that's read
-**A damaged label can read as another job.** Here the `cut` stands for a fold that hides the "00" of TEE-123400:
+These are the ways that are known, and there may be others. The last two need no damage at all.
+
+**A fold hides one or more whole symbols.** Losing a last "00" that's packed as one symbol always passes the check, since that symbol adds nothing to it. The same goes for a last space, and other losses can pass by chance. Here the `cut` stands for a fold that hides the "00" of TEE-123400:
 ```sh
 dist/label print TEE-123400 200 1 | tail -n 1 | cut -d' ' -f1-48,55- | dist/label scan
 # TEE-1234
 ```
-What's left is exactly the code for TEE-1234, so no reader could tell. More passes don't help, since each of them sees the same fold.
+What's left is exactly the code for TEE-1234, so no reader could tell, and every pass sees the same fold. Check the job's length, and that you know it.
 
-**So keep all of your job codes to one length, and have your program refuse a job of another length, or one that it doesn't know.** The library checks neither. It's still possible for damage to give a job of the right length that's in use too.
+**Two or more symbols are misread.** About 1 in 100 scans with two misread symbols passes the check. The proofs don't rule that out for one smudge that covers parts of two symbols, adds or removes bars, or joins a neighbor whose own edges are out. Ask for passes at different heights, and refuse a job that you don't know, since its length may be right.
+
+**The start symbol is rubbed off, but for a blot that touches the next bar.** The label for polo-0090 then reads as 79767913990090. In a raw pass, slivers of the symbol may be left too, if the gap after them is wide enough for a margin. The same can happen to a later symbol. Either way, what's left has to pass the check by chance, which about 1 in 100 do. A pass that misses the damage makes it a conflict. In case none does, check the job's length, and that you know it.
+
+**The 103rd symbol after the start is misread,** or the 206th and so on, since Code 128's check ignores those. That takes a job of about 70 characters or more, so keep your job codes well under that.
+
+**The sweep misses the label's beginning,** as a slanted one may. The first symbol that it meets can look like a start, and TEE-240000 can then read as 0000. That's rare, but `decode` can't catch it, and `read_passes` only does if another pass shows the right job or too few agree. So ask for at least 2 passes.
+
+**The scanner is too coarse for the bars.** A scan with fewer than 4 of the scanner's units to a module may be refused, or give another job, since rounding can have two symbols misread. At about one unit to a module, TEE-9289 has been read as TiE-8089. Set a limit, as "Choose the narrowest bar" describes.
 
 ## What's proved
 Stet's prover checks each of these for every input, when you run `stet prove`.
@@ -205,13 +217,7 @@ No input makes any of the three calls panic or loop forever.
 
 ## Where the proofs stop
 - They take three things as the meaning of Code 128: the pattern table, what symbols spell (`sets.reading`) with the check symbol's formula, and which widths count as a pattern (`measure.counts_as`). For raw passes, they also take what a margin is (`is_between_margins`) and what cleaning does (`specks.cleaned`). A mistake in those could leave every proof true.
-- A print that's worse than the limits above may be refused. The only check is Code 128's own, so damage can still give another job code. These are some of the ways, and there may be others:
-  1. Two or more symbols are misread. About 1 in 100 scans with two misread symbols passes the check. The proofs don't rule that out for one smudge that covers parts of two symbols, adds or removes bars, or joins a neighbor whose own edges are out.
-  2. The 103rd symbol after the start is misread, or the 206th and so on. That takes a job of about 70 characters or more.
-  3. The start symbol is rubbed off, but for a blot that touches the next bar. The label for polo-0090 then reads as 79767913990090. In a raw pass, slivers of the symbol may be left too, if the gap after them is wide enough for a margin. The same can happen to a later symbol. Either way, what's left has to pass the check by chance, which about 1 in 100 do.
-  4. A fold hides one or more whole symbols, as when TEE-123400 reads as TEE-1234. Losing a last "00" that's packed as one symbol always passes the check, since that symbol adds nothing to it. The same goes for a last space, and other losses can pass by chance. More passes don't help, so see "Check the job that's read".
-- **An undamaged label can give another job if the sweep misses its beginning,** as a slanted one may. The first symbol that it meets can look like a start, and TEE-240000 can then read as 0000. That's rare, but `decode` can't catch it, and `read_passes` only does if another pass shows the right job or too few agree. So ask for at least 2 passes.
-- **A coarse scanner can read an undamaged label as another job,** since rounding can have two symbols misread. See "Choose the narrowest bar".
+- A print or a scan that's worse than the limits above may be refused, or give another job. See "How a wrong job can be read".
 - The proofs cover the Stet code, and not the generated C interface or the caller in hosts/c/.
 - The two rules about damage to one symbol are proved of `decode`, and not of `read_passes`, which may find a shorter code within a damaged one.
 - `decode` isn't given the margins, so your scanner has to see that they're blank. `read_passes` checks them itself.
