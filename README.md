@@ -68,7 +68,7 @@ To refuse bars that are too fine for your scanner, add a limit to the label, as 
 
 The *least module* is the fewest whole dots that are at least as wide as the limit, and is never under one dot. A job that doesn't fit at the least module is refused as `too_wide`, with the fewest dots across a label that would take it, or `INT64_MAX` if it needs more than that.
 
-**Set it to at least 4 of your scanner's units,** converted to the label's unit. The scanner's unit is the distance on the label that it measures as a width of 1. With 4 of them to a module, rounding an edge to a unit puts it out by an eighth of a module at most, which is the limit on edges under "What's proved". That leaves nothing over, so set it higher if your printer's edges are uneven too.
+**Set the limit to at least 4 of your scanner's units,** converted to the label's unit. The scanner's unit is the distance on the label that it measures as a width of 1. With 4 of them to a module, rounding an edge to a unit puts it out by an eighth of a module at most, which is the limit on edges under "What's proved". That leaves nothing over, so set it higher if your printer's edges are uneven too.
 
 Say that the scanner measures 300 units to an inch, and the label is in micrometres. A unit is 25,400 / 300, or just under 85, so the narrowest bar is 4 × 85 = 340. With dots of 125, that makes the least module 3 dots. This job is then refused on a 20 mm label, and fits on a 50 mm one:
 ```sh
