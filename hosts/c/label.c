@@ -91,7 +91,7 @@ static bool next_line(Text *line) {
 // Cuts the text into words, and adds a width for each. If one is bad, it says why and returns false.
 // A zero byte anywhere in the text comes first, so it hides a bad number in the same word of a scan,
 // or in the same line of passes.
-static bool add_widths(Widths *widths, Text *text) {
+static inline bool add_widths(Widths *widths, Text *text) {
   if (strlen(text->data) != text->size) {
     fputs("the scan has a zero byte in it\n", stderr);
     return false;
